@@ -5,6 +5,8 @@ pub const count = 24
 // A note is a number of semitones above C3.
 pub type Note = Int where 0 <= it < count
 
+pub const all: List<Note> = List.filled_by(count, note => note)
+
 const letters: List<Text> = ["C", "C♯", "D", "D♯", "E", "F", "F♯", "G", "G♯", "A", "A♯", "B"]
 const concert_a = 21
 
@@ -15,13 +17,7 @@ pub fn octave_number(note: Note) -> Int { 3 + note / 12 }
 pub fn name(note: Note) -> Text { "{letter(note)}{octave_number(note)}" }
 
 // Reads a name such as "F♯3".
-pub fn parse(text: Str) -> Note? {
-  for note in 0..count {
-    if name(note) == text { return note }
-  }
-
-  none
-}
+pub fn parse(text: Str) -> Note? { all.first_where(note => name(note) == text) }
 
 pub fn is_sharp(note: Note) -> Bool { note % 12 is 1 | 3 | 6 | 8 | 10 }
 

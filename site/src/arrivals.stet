@@ -1,0 +1,61 @@
+// Makes the cars that join the back of the jam.
+import random
+import ./car { Car, Kind }
+import ./notes { Note }
+import ./roads { Lane, Road }
+import ./traffic
+
+// A car only joins if it can pull far enough into the picture to show the note on its roof.
+const label_margin = 18.0
+
+pub type Arrivals { dice: random.Rng, next_id: Int = 0 }
+
+pub fn Arrivals.new(seed: Int) -> Arrivals { Arrivals { dice: random.new(seed) } }
+
+// The jam that the page opens with. It has every white key, so that the first tune goes well.
+pub fn Arrivals.opening_jam(edit self) -> List<Car> {
+  loop {
+    var cars = List<Car>()
+    for lane in Road.avenue.lanes() + Road.street.lanes() {
+      while @next_car(cars, lane) is some(car) { cars.push(Car { ..car, nose: car.goal }) }
+    }
+
+    if has_every_white_key(cars) { return cars }
+  }
+}
+
+fn has_every_white_key(cars: [Car]) -> Bool {
+  notes.all.all(note => notes.is_sharp(note) or cars.any(car => car.note == note))
+}
+
+// Lets a car into each of the road's lanes that has room.
+pub fn Arrivals.admit(edit self, edit cars: List<Car>, road: Road) {
+  for lane in road.lanes() {
+    if @next_car(cars, lane) is some(car) { cars.push(car) }
+  }
+}
+
+fn Arrivals.next_car(edit self, cars: [Car], lane: Lane) -> Car? {
+  room = try traffic.room_in(cars, lane)
+  if not fits(:sedan, room) { return none }
+
+  note = @pick_note(cars)
+  kinds = Kind.all.filter(kind => kind.lowest <= note <= kind.highest and fits(kind, room))
+  kind = @dice.choice(kinds) else panic("a sedan can have any note")
+  goal = traffic.resting_place(lane.road, room, kind.length)
+  @next_id += 1
+  Car { id: @next_id, kind, note, wear: @dice.float(), lane, nose: 1.0, goal }
+}
+
+fn fits(kind: Kind, room: F64) -> Bool { kind.length / 2.0 + label_margin <= room }
+
+fn Arrivals.pick_note(edit self, cars: [Car]) -> Note {
+  weights = notes.all.map(note => likelihood(note, cars.count(car => car.note == note)))
+  notes.all[@dice.weighted(weights) else panic("every note has a chance")]
+}
+
+// White keys are likelier than black ones, and scarce notes likelier than plentiful ones. So gaps
+// in the keyboard come and go, but it never drifts into being unplayable.
+fn likelihood(note: Note, on_hand: Int) -> F64 {
+  (if notes.is_sharp(note) { 1.0 } else { 6.0 }) / F64(1 + on_hand * on_hand)
+}

@@ -1,0 +1,96 @@
+// How cars creep along a road while its light is green. Cars are listed in the order that they
+// arrived, so those of one lane go from its front to its back.
+import ./car { Car }
+import ./driver { Step }
+import ./roads { Lane, Road }
+
+pub const gap = 7.0
+const leavers_per_lane = 2
+
+// These are in units and seconds.
+const top_speed = 125.0
+const acceleration = 150.0
+const braking = 260.0
+
+// Moves the cars of one road on, and takes away those that have driven out of the picture.
+pub fn drive(edit cars: List<Car>, road: Road, step: Step) {
+  // A honking car stays, just as it was.
+  claim every car in old cars {
+    if car.is_honking() {
+      any kept in cars { identical(kept, car) }
+    }
+  }
+
+  // Only a car that was marked as leaving can go.
+  claim every car in old cars {
+    car.is_leaving or any kept in cars { kept.id == car.id and kept.note == car.note }
+  }
+
+  seconds = F64(step) / 1000.0
+  moved = cars.map(car => if car.lane.road == road { rolled(car, cars, seconds) } else { car })
+  cars = moved.filter(car => not has_left(car))
+}
+
+fn has_left(car: Car) -> Bool {
+  car.is_leaving and not car.is_honking() and car.tail() >= car.lane.road.length
+}
+
+// A driver with a hand on the horn has a foot on the brake.
+fn rolled(car: Car, cars: [Car], seconds: F64) -> Car {
+  if car.is_honking() { return car }
+
+  limit = max(car.nose, min(car.goal, clear_until(car, cars)))
+  safe_speed = (2.0 * braking * (limit - car.nose)).sqrt()
+  speed = min(car.speed + acceleration * seconds, min(safe_speed, top_speed))
+  Car { ..car, speed, nose: min(car.nose + speed * seconds, limit) }
+}
+
+// How far the car's nose can go before it's too close to the car in front.
+fn clear_until(car: Car, cars: [Car]) -> F64 {
+  ahead =
+    cars.last_where(other => other.id < car.id and other.lane == car.lane) else return car.goal
+  ahead.tail() - gap
+}
+
+// Marks the cars that the road's next green takes away, which are those at the front of each lane.
+pub fn mark_leavers(edit cars: List<Car>, road: Road) {
+  var marked = [0; roads.lanes_per_road]
+  for edit car in cars {
+    if car.lane.road != road or marked[car.lane.number] == leavers_per_lane { continue }
+    car.is_leaving = true
+    marked[car.lane.number] += 1
+  }
+}
+
+// At a green light, the leavers head out of the picture and the rest close up behind them.
+pub fn set_goals(edit cars: List<Car>, road: Road) {
+  var free_until = [road.length - gap; roads.lanes_per_road]
+  for edit car in cars {
+    if car.lane.road != road { continue }
+    if car.is_leaving {
+      car.goal = road.length * 2.0
+    } else {
+      car.goal = resting_place(road, free_until[car.lane.number], car.kind.length)
+      free_until[car.lane.number] = car.goal - car.kind.length - gap
+    }
+  }
+}
+
+// A car pulls up as far as it can, but waits at the line if it wouldn't clear the crossing.
+pub fn resting_place(road: Road, free_until: F64, length: F64) -> F64 {
+  if free_until - length >= road.far_curb() {
+    free_until
+  } else {
+    min(free_until, road.stop_line())
+  }
+}
+
+// How much of a lane will be empty behind its cars once they've pulled up. It's none while the last
+// of them is still on its way into the picture.
+pub fn room_in(cars: [Car], lane: Lane) -> F64? {
+  last = cars.last_where(car => car.lane == lane) else return lane.road.length - gap
+  if last.tail() < gap + 1.0 { return none }
+  min(last.goal - last.kind.length, lane.road.length) - gap
+}
+
+pub fn is_settled(cars: [Car]) -> Bool { cars.all(car => car.nose >= car.goal) }
