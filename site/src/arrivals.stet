@@ -30,6 +30,8 @@ fn has_every_white_key(cars: [Car]) -> Bool {
 
 // Lets a car into each of the road's lanes that has room.
 pub fn Arrivals.admit(edit self, edit cars: List<Car>, road: Road) {
+  claim cars.size >= old cars.size and every at, car in old cars { identical(cars[at], car) }
+
   for lane in road.lanes() {
     if @next_car(cars, lane) is some(car) { cars.push(car) }
   }

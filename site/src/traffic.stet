@@ -94,3 +94,10 @@ pub fn room_in(cars: [Car], lane: Lane) -> F64? {
 }
 
 pub fn is_settled(cars: [Car]) -> Bool { cars.all(car => car.nose >= car.goal) }
+
+// The same cars are in the same places with the same drivers, though they may be bound elsewhere.
+pub spec fn differ_only_in_plans(before: [Car], after: [Car]) -> Bool {
+  after.size == before.size and every at, car in after {
+    identical(car, Car { ..before[at], goal: car.goal, is_leaving: car.is_leaving })
+  }
+}

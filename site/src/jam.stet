@@ -1,0 +1,98 @@
+// The whole intersection. Only the methods here can change its cars, so the rules that they keep
+// hold whatever the page does.
+import ./arrivals { Arrivals }
+import ./car { Car }
+import ./casting
+import ./driver { Hand, Press, Step }
+import ./roads { Road, Spot }
+import ./traffic
+
+// How long both lights stay red while they're on the timer, in milliseconds.
+pub const red_time = 10_000
+
+pub type Lights = red(left: Int) | green
+
+pub type Jam {
+  pub readonly cars: List<Car>,
+  // The road that has the green light, or gets the next one.
+  pub readonly turn: Road = :avenue,
+  pub readonly lights: Lights = :red(red_time),
+  arrivals: Arrivals,
+}
+
+pub fn Jam.new(seed: Int) -> Jam {
+  var arrivals = Arrivals(seed)
+  var cars = arrivals.opening_jam()
+  traffic.mark_leavers(edit cars, :avenue)
+  Jam { cars, arrivals }
+}
+
+// Gives a key press to a car, and returns its position in `cars`.
+pub fn Jam.press(edit self, press: Press, listener: Spot) -> Int? {
+  claim casting.is_right_choice(old @cars, press.note, listener, result)
+
+  // That car starts to honk, and every other is left alone.
+  claim @cars.size == old @cars.size
+  claim every at, car in old @cars {
+    identical(@cars[at], if result == at { Car { ..car, driver: :honking(press, 0) } } else { car })
+  }
+
+  at = try casting.choose(@cars, press.note, listener)
+  @cars[at].driver = :honking(press, 0)
+  at
+}
+
+pub fn Jam.release(edit self, hand: Hand) {
+  claim identical(@cars, (old @cars).map(car => Car { ..car, driver: car.driver.released(hand) }))
+
+  for edit car in @cars { car.driver = car.driver.released(hand) }
+}
+
+// Gives the next road its green. A green can't be cut short, or cars would be left in the crossing.
+pub fn Jam.change_lights(edit self) {
+  claim traffic.differ_only_in_plans(old @cars, @cars)
+
+  if @lights is :green { return }
+  @lights = :green
+  traffic.set_goals(edit @cars, @turn)
+}
+
+pub fn Jam.run_timer(edit self, step: Step) {
+  claim traffic.differ_only_in_plans(old @cars, @cars)
+
+  :red(left) = @lights else return
+  if left > step { @lights = :red(left - step) } else { @change_lights() }
+}
+
+pub fn Jam.advance(edit self, step: Step) {
+  // A car never leaves in the middle of a honk. It doesn't even move, and its honk isn't cut short.
+  claim every car in old @cars {
+    if car.driver is :honking(_, _) {
+      any kept in @cars {
+        kept.id == car.id
+          and identical(kept.nose, car.nose)
+          and kept.driver == car.driver.after(step)
+      }
+    }
+  }
+
+  // No note goes without warning.
+  claim every car in old @cars {
+    (car.is_leaving and old @lights is :green)
+      or any kept in @cars { kept.id == car.id and kept.note == car.note }
+  }
+
+  if @lights is :green { @let_traffic_through(step) }
+  @cars = @cars.map(car => Car { ..car, driver: car.driver.after(step) })
+}
+
+// A green lasts until all of its leavers have gone, so the strip's forecast always comes true.
+fn Jam.let_traffic_through(edit self, step: Step) {
+  traffic.drive(edit @cars, @turn, step)
+  @arrivals.admit(edit @cars, @turn)
+  if not traffic.is_settled(@cars) { return }
+
+  @lights = :red(red_time)
+  @turn = @turn.other()
+  traffic.mark_leavers(edit @cars, @turn)
+}

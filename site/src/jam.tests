@@ -1,0 +1,104 @@
+import ./notes { Note }
+
+const middle = Spot { x: 540, y: 300 }
+
+type Frames = Int where 1 <= it <= 40
+type Move = hold(Note) | let_go(Note) | lean_on_leavers | change_lights | wait(Frames, Step)
+
+fn ids(cars: [Car]) -> List<Int> { cars.map(car => car.id) }
+
+// The left, top, right and bottom edges of a car in the picture.
+fn outline(car: Car) -> (F64, F64, F64, F64) {
+  (left, top) = car.lane.point(car.tail())
+  (right, bottom) = car.lane.point(car.nose)
+  half = car.kind.breadth / 2.0
+  match car.lane.road {
+    :avenue => (left, top - half, right, bottom + half)
+    :street => (left - half, top, right + half, bottom)
+  }
+}
+
+// Every car is in the picture, has an id of its own, and touches no other.
+fn expect_orderly(jam: Jam) {
+  expect jam.cars.all(car => car.nose > 0.0 and car.tail() < car.lane.road.length)
+  expect Set.of(ids(jam.cars)).size == jam.cars.size
+  outlines = jam.cars.map(outline)
+  for at, a in outlines {
+    expect outlines[..at].all(b => a.2 < b.0 or b.2 < a.0 or a.3 < b.1 or b.3 < a.1)
+  }
+}
+
+fn finish_green(edit jam: Jam) {
+  for _ in 0..200 {
+    if jam.lights is not :green { return }
+    jam.advance(100)
+    expect_orderly(jam)
+  }
+
+  panic("the green has lasted twenty seconds")
+}
+
+test "each green takes away just the cars that were marked, and brings others" {
+  var jam = Jam(each(1, 2, 3))
+  for round in 0..8 {
+    expect jam.turn == (if round % 2 == 0 { Road.avenue } else { Road.street })
+    before = copy jam.cars
+    marked = before.filter(car => car.is_leaving)
+    expect marked.size == 6 and marked.all(car => car.lane.road == jam.turn)
+
+    jam.change_lights()
+    finish_green(edit jam)
+    expect ids(before).filter(id => not ids(jam.cars).has(id)) == ids(marked)
+    expect jam.cars.any(car => not ids(before).has(car.id))
+    expect 32 <= jam.cars.size <= 52
+  }
+}
+
+test "the timer changes the lights after ten seconds, and nothing moves before that" {
+  var jam = Jam(1)
+  for _ in 0..99 {
+    jam.run_timer(100)
+    jam.advance(100)
+  }
+
+  expect jam.lights == :red(100) and jam.cars == Jam(1).cars
+  jam.run_timer(100)
+  expect jam.lights == :green
+}
+
+test "a car that honks with one wheel out of the picture stays until its honk is over" {
+  var jam = Jam(1)
+  jam.change_lights()
+  while jam.cars[0].tail() < 1070.0 { jam.advance(16) }
+  leaver = copy jam.cars[0]
+  expect jam.press(Press { note: leaver.note }, leaver.spot()) == 0
+  for _ in 0..39 { jam.advance(100) }
+  expect jam.cars[0].id == leaver.id and jam.cars[0].is_honking()
+  finish_green(edit jam)
+  expect not ids(jam.cars).has(leaver.id)
+}
+
+test "however it's played, cars never collide and the green comes to an end" (
+  seed: u8,
+  moves: List<Move>,
+) {
+  set_time_limit(5m)
+  var jam = Jam(seed)
+  for move in moves {
+    match move {
+      :hold(note) => _ = jam.press(Press { note, hand: :key(note) }, middle)
+      :let_go(note) => jam.release(:key(note))
+      :lean_on_leavers => {
+        for car in jam.cars.filter(car => car.is_leaving) {
+          _ = jam.press(Press { note: car.note }, car.spot())
+        }
+      }
+      :change_lights => jam.change_lights()
+      :wait(frames, step) => for _ in 0..frames { jam.advance(step) }
+    }
+
+    expect_orderly(jam)
+  }
+
+  finish_green(edit jam)
+}
