@@ -1,0 +1,30 @@
+// A car in its place on the road, with its note on its roof.
+import ./bodywork { Bodywork }
+import ./car { Car }
+import ./notes
+
+pub fn placement(car: Car) -> Text {
+  (x, y) = car.middle()
+  "translate({x.to_fixed(1)} {y.to_fixed(1)})"
+}
+
+pub view Vehicle(car: Car) {
+  <g
+    id="car-{car.id}"
+    class="car pitch-{car.note % 12}"
+    class.leaving={car.is_leaving}
+    transform={placement(car)}
+  >
+    <g transform="rotate({car.lane.road.degrees})">
+      if car.is_leaving {
+        length = car.kind.length + 6.0
+        <rect class="leaving-mark" x={-length / 2.0} y="-23" width={length} height="46" rx="11"/>
+      }
+      <g class="body"><Bodywork kind={car.kind}/></g>
+    </g>
+    <g class="roundel">
+      <circle r="13.5"/>
+      <text y="4.5" class.sharp={notes.is_sharp(car.note)}>{notes.name(car.note)}</text>
+    </g>
+  </g>
+}
