@@ -30,3 +30,22 @@ html, body { background: var(--night) }
 .pitch-9 { --paint: #7d97ff }
 .pitch-10 { --paint: #ab8fd6 }
 .pitch-11 { --paint: #f986dc }
+
+h2 {
+  margin: 0;
+  color: var(--dim);
+  font: 700 0.7rem var(--font-sans);
+  letter-spacing: 0.12em;
+  text-transform: uppercase;
+}
+
+.panel {
+  display: grid;
+  gap: 8px;
+  align-content: start;
+  padding: 12px;
+  border-radius: 14px;
+  background: var(--panel);
+  font-size: 0.875rem;
+}
+.panel p { margin: 0; line-height: 1.35 }

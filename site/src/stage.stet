@@ -1,6 +1,7 @@
 // The intersection as the player sees it, from above.
-import ./roads
+import ./roads { Road }
 import ./scenery { Scenery }
+import ./signals { Signal }
 import ./street
 import ./vehicle { Vehicle }
 
@@ -13,6 +14,7 @@ pub view Stage() {
       role="img"
       aria-label="A jammed intersection, with {street.gridlock.cars.size} cars"
     >
+      for road in Road.all { <Signal road={road}/> }
       for car in street.gridlock.cars { <Vehicle car={car}/> }
     </svg>
   </div>

@@ -1,0 +1,21 @@
+.signal rect { fill: #0d0d18; stroke: var(--amber); stroke-width: 1.5 }
+.signal circle { stroke-width: 9 }
+.stop-line { stroke: var(--stop); stroke-width: 4 }
+.stop { fill: var(--stop); stroke: #ff546855 }
+.wait { fill: #4a3f22 }
+.go { fill: #1c4436 }
+.green .stop-line { stroke: var(--go) }
+.green .stop { fill: #4a2230; stroke: none }
+.green .go { fill: var(--go); stroke: #4dffa655 }
+
+#lights { --lamp: var(--stop); display: flex; gap: 10px; align-items: center; font-variant-numeric: tabular-nums }
+#lights.green { --lamp: var(--go) }
+#lights::before {
+  content: "";
+  flex: none;
+  width: 12px;
+  height: 12px;
+  border-radius: 50%;
+  background: var(--lamp);
+  box-shadow: 0 0 10px var(--lamp);
+}

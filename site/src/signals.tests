@@ -1,0 +1,26 @@
+import test_tabs { becomes_true, css, open_tab, wait }
+
+with test_tabs
+
+test "the timer counts down, and gives each road its turn" {
+  tab = open_tab("/")
+  tab.set_frame_rate(10)
+  wait(3500ms)
+  expect tab.is_visible("Brass Avenue goes in 7 s.") and tab.count(css(".signal.green")) == 0
+  wait(7s)
+  expect tab.is_visible("Brass Avenue is creeping along.") and tab.is_disabled("Change the lights")
+  expect tab.count(css("#signal-avenue.green")) == 1 and tab.count(css(".signal.green")) == 1
+  expect becomes_true(12s, () => tab.is_visible("Reed Street goes in 10 s."))
+  wait(10500ms)
+  expect tab.count(css("#signal-street.green")) == 1 and tab.count(css(".signal.green")) == 1
+}
+
+test "with the timer off, the lights wait for the player" {
+  tab = open_tab("/")
+  tab.set_frame_rate(10)
+  tab.click("Change them on a timer")
+  wait(15s)
+  expect tab.is_visible("Brass Avenue goes when you say.")
+  tab.click("Change the lights")
+  expect tab.is_visible("Brass Avenue is creeping along.")
+}

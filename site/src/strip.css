@@ -1,0 +1,32 @@
+header { display: flex; gap: 0 1rem; align-items: baseline; justify-content: space-between; margin-bottom: 6px }
+h2 { flex: none }
+p { margin: 0; font-size: 0.85rem }
+b { color: var(--go); font-weight: 600 }
+
+.strip { display: grid; grid-template-columns: repeat(12, minmax(0, 1fr)); margin: 0; padding: 0; list-style: none }
+
+li {
+  display: grid;
+  grid-template-rows: 16px 28px 20px;
+  margin: 0 1px;
+  border-radius: 6px;
+  background: var(--night);
+  text-align: center;
+}
+.count { color: var(--paint); font-size: 0.9rem; font-weight: 700; line-height: 20px }
+.missing { background: none; box-shadow: inset 0 0 0 1px var(--line) }
+.missing .count { color: #8789ad; font-weight: 400 }
+.loss { border-radius: 6px 6px 0 0; color: var(--go); font-size: 0.75rem; font-weight: 700; line-height: 16px }
+.last-call { box-shadow: inset 0 0 0 1px var(--go) }
+.last-call .loss { background: var(--go); color: var(--ink) }
+
+.pips { display: flex; flex-direction: column; align-items: center; justify-content: end; gap: 2px }
+i { flex: 0 1 7px; width: 60%; border-radius: 3px; background: var(--paint) }
+i.leaving { border: 1px dashed var(--go); background: #4dffa626 }
+
+@media (max-width: 900px) {
+  header { display: block }
+
+  /* The keys below mustn't move when the forecast wraps. */
+  p { min-height: 2lh; font-size: 0.8rem }
+}

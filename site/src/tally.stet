@@ -1,0 +1,42 @@
+// What the strip shows. It's counted afresh from the cars, so it can't fall out of step with them.
+import ./car { Car }
+import ./notes { Note }
+
+// How many cars have a note, and how many of those the green takes away.
+pub data Stock { key note: Note, present: Int, leaving: Int }
+
+// Whether the green takes every car that has the note.
+pub fn Stock.is_last_call(self) -> Bool { @present > 0 and @leaving == @present }
+
+pub fn take_stock(cars: [Car]) -> List<Stock> {
+  claim result.size == 24
+  claim every note, stock in result {
+    stock.note == note
+      and stock.present == cars.count(car => car.note == note)
+      and stock.leaving == cars.count(car => car.note == note and car.is_leaving)
+  }
+
+  // No car is missed or counted twice.
+  claim result.sum(stock => stock.present) == cars.size
+
+  var stocks = notes.all.map(note => Stock { note, present: 0, leaving: 0 })
+  for car in cars {
+    stocks[car.note].present += 1
+    if car.is_leaving { stocks[car.note].leaving += 1 }
+  }
+
+  stocks
+}
+
+// Says what a green takes, as in "C3 ×2, E3 and your last G4".
+pub fn describe_losses(stocks: [Stock]) -> Text {
+  var losses = stocks.filter(stock => stock.leaving > 0).map(describe_loss)
+  last = losses.pop() else return "nothing more"
+  if losses.is_empty() { last } else { "{losses.join(", ")} and {last}" }
+}
+
+fn describe_loss(stock: Stock) -> Text {
+  warning = if stock.is_last_call() { "your last " } else { "" }
+  times = if stock.leaving > 1 { " ×{stock.leaving}" } else { "" }
+  "{warning}{notes.name(stock.note)}{times}"
+}
