@@ -48,4 +48,9 @@ h2 {
   background: var(--panel);
   font-size: 0.875rem;
 }
+.panel kbd { border: 1px solid; background: none; color: inherit; opacity: 0.7 }
 .panel p { margin: 0; line-height: 1.35 }
+
+@media (prefers-reduced-motion: reduce) {
+  * { animation: none !important; transition: none !important }
+}

@@ -7,6 +7,7 @@ main {
   gap: 10px 16px;
   justify-content: center;
   padding: 14px;
+  background: var(--night);
 }
 
 header { grid-area: title }
@@ -17,15 +18,10 @@ h1 span { display: block; color: var(--amber); text-shadow: 2px 2px 0 #c2364f }
 aside { grid-area: controls; display: grid; gap: 10px; align-content: start }
 .instrument { grid-area: instrument; display: grid; gap: 10px; align-content: start }
 .dashboard { padding: 10px 12px 12px; border-radius: 14px; background: var(--panel) }
-.octaves { display: grid; grid-template-columns: 1fr 1fr }
 
 @media (max-width: 900px) {
   main { grid-template: "title" "instrument" "controls" / minmax(0, 1fr); padding: 10px }
   h1 { font-size: 1.25rem }
   h1 span { display: inline }
   aside { grid-template-columns: repeat(auto-fit, minmax(270px, 1fr)) }
-}
-
-@media (max-width: 600px) {
-  .octaves { grid-template-columns: 1fr; gap: 10px }
 }

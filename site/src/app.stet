@@ -1,9 +1,14 @@
 // A keyboard made of gridlocked cars.
-import ./driver
+import ./driver { Press }
+import ./keyboard { Keyboard }
 import ./signals { LightControls }
+import ./sound { Volume }
+import ./speaker { Speaker, WebAudio }
 import ./stage { Stage }
 import ./street
-import ./strip { Forecast, Strip }
+import ./strip { Forecast }
+
+with Speaker = WebAudio {}
 
 task keep_time {
   var last_frame = (await Window.next_frame()).floor()
@@ -16,8 +21,29 @@ task keep_time {
   }
 }
 
+fn key_down(event: KeyEvent) {
+  if event.ctrl or event.meta or event.alt { return }
+  if keyboard.note_for(event.code) is some(note) {
+    event.prevent_default()
+    if not event.repeat { _ = street.press(Press { note, hand: :key(note) }) }
+  } else if event.code == "KeyL" {
+    event.prevent_default()
+    street.change_lights()
+  }
+}
+
+fn key_up(event: KeyEvent) {
+  if keyboard.note_for(event.code) is some(note) { street.release(:key(note)) }
+}
+
 view Page() {
-  <main class="dark">
+  // A finger only unlocks a phone's sound as it lifts.
+  <main
+    class="dark"
+    on.keydown={key_down(event)}
+    on.keyup={key_up(event)}
+    on.pointerup={sound.wake()}
+  >
     <header>
       <h1>"Traffic Jam " <span>"Horn Section"</span></h1>
       <p>"Every car has one note. Play the keys, and the nearest rested driver honks it."</p>
@@ -26,13 +52,9 @@ view Page() {
       <Stage/>
       <section class="dashboard">
         <Forecast/>
-        <div class="octaves">
-          for lowest in [0, 12] {
-            <div><Strip stocks={street.stocks[lowest..lowest + 12]}/></div>
-          }
-        </div>
+        <Keyboard/>
       </section>
     </div>
-    <aside><LightControls/></aside>
+    <aside><LightControls/><Volume/></aside>
   </main>
 }

@@ -1,5 +1,7 @@
-// Helpers that read the picture back, as a player would see it.
+// Helpers that read the page back, as a player would see and hear it.
 import test_tabs { BrowserTab, css }
+import ./horn { Blast }
+import ./speaker { Speaker }
 
 pub data DrawnCar { id: Text, note: Text, x: F64, y: F64 }
 
@@ -21,4 +23,21 @@ pub fn drawn_cars(tab: BrowserTab, only: Str = "") -> List<DrawnCar> {
   }
 
   cars
+}
+
+// The notes on the roofs of the cars that are honking, in alphabetical order.
+pub fn honking(tab: BrowserTab) -> List<Text> { tab.texts(css(".car.honking .roundel")).sorted() }
+
+// The cars that have a note, starting with the nearest to a point.
+pub fn by_distance(tab: BrowserTab, note: Str, x: F64, y: F64) -> List<DrawnCar> {
+  drawn_cars(tab).filter(car => car.note == note).sorted_by(car => (car.x - x).hypot(car.y - y))
+}
+
+// A speaker that makes no sound. A test reads what it was asked for in `Speaker.start.calls`.
+pub data Eavesdropper {}
+
+pub Eavesdropper is Speaker {
+  fn wake(self, _volume: F64) {}
+  fn start(self, _car: Int, _blast: Blast) {}
+  fn stop(self, _car: Int) {}
 }

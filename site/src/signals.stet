@@ -30,8 +30,13 @@ pub view LightControls() {
   <section class="panel">
     <h2>"The lights"</h2>
     <p id="lights" class.green={street.is_green}>{@status}</p>
-    <button class="primary" disabled={street.is_green} on.click={street.change_lights()}>
-      "Change the lights"
+    <button
+      class="primary"
+      aria-keyshortcuts="L"
+      disabled={street.is_green}
+      on.click={street.change_lights()}
+    >
+      "Change the lights" <kbd aria-hidden="true">"L"</kbd>
     </button>
     <label>
       <input

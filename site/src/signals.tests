@@ -1,6 +1,8 @@
 import test_tabs { becomes_true, css, open_tab, wait }
+import ./reading { Eavesdropper }
+import ./speaker { Speaker }
 
-with test_tabs
+with test_tabs, Speaker = Eavesdropper {}
 
 test "the timer counts down, and gives each road its turn" {
   tab = open_tab("/")

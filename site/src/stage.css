@@ -2,3 +2,22 @@
 
 /* The traffic has a layer of its own, so that moving a car doesn't repaint the scenery. */
 #traffic { position: absolute; inset: 0; width: 100%; will-change: transform }
+
+#caption {
+  position: absolute;
+  bottom: 10px;
+  left: 10px;
+  max-width: 40%;
+  margin: 0;
+  padding: 6px 12px;
+  border-radius: 10px;
+  background: #12121fe6;
+  color: var(--cream);
+  font-size: 0.875rem;
+  line-height: 1.3;
+  pointer-events: none;
+}
+
+@media (max-width: 600px) {
+  #caption { bottom: 4px; left: 4px; padding: 3px 7px; font-size: 0.7rem }
+}

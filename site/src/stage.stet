@@ -1,4 +1,5 @@
 // The intersection as the player sees it, from above.
+import ./honk { Honk }
 import ./roads { Road }
 import ./scenery { Scenery }
 import ./signals { Signal }
@@ -16,6 +17,10 @@ pub view Stage() {
     >
       for road in Road.all { <Signal road={road}/> }
       for car in street.gridlock.cars { <Vehicle car={car}/> }
+      for car in street.honking { <Honk car={car}/> }
     </svg>
+    <p id="caption">
+      {street.latest?.caption() else "Press a key to honk. Try Q, E and T together."}
+    </p>
   </div>
 }

@@ -1,13 +1,48 @@
 // The state of the street, and the things that a player can do to it.
-import ./driver { Step }
+import ./answer { Answer }
+import ./driver { Hand, Press, Step }
+import ./horn { Blast }
 import ./jam { Jam }
+import ./roads { Spot }
+import ./sound
 import ./tally
+
+const listener = Spot { x: roads.width / 2, y: roads.height / 2 }
 
 pub var gridlock = Jam(Random.below(1_000_000_000))
 pub var is_on_timer = true
+pub var latest: Answer? = none
 
 pub live stocks = tally.take_stock(@gridlock.cars)
 pub live is_green = @gridlock.lights is :green
+pub live honking = @gridlock.cars.filter(car => car.is_honking())
+
+// The keys that are being answered, which for a car that fills in isn't its own note.
+pub live sounding = @presses.map(held => held.note)
+
+live presses =
+  @honking.filter_map(car => if car.driver is :honking(held, _) { some(held) } else { none })
+
+pub fn press(key: Press) -> Answer {
+  choice = @gridlock.press(key, listener)
+  if choice is some(at) {
+    sound.start(@gridlock.cars[at].id, Blast(@gridlock.cars[at], listener))
+  }
+
+  answer = Answer(@gridlock.cars, key.note, choice)
+  @latest = answer
+  answer
+}
+
+pub fn release(hand: Hand) { @gridlock.release(hand) }
+
+// A key that's let go in another window is never reported, so this lets go of them all.
+task release_on_blur {
+  loop {
+    await Window.wait_for(["blur"])
+    for held in copy @presses { release(held.hand) }
+  }
+}
 
 pub fn change_lights() { @gridlock.change_lights() }
 
@@ -16,4 +51,5 @@ pub fn set_timer(is_on: Bool) { @is_on_timer = is_on }
 pub fn advance(step: Step) {
   if @is_on_timer { @gridlock.run_timer(step) }
   @gridlock.advance(step)
+  sound.keep_only(@honking.map(car => car.id))
 }

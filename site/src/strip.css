@@ -16,9 +16,17 @@ li {
 .count { color: var(--paint); font-size: 0.9rem; font-weight: 700; line-height: 20px }
 .missing { background: none; box-shadow: inset 0 0 0 1px var(--line) }
 .missing .count { color: #8789ad; font-weight: 400 }
-.loss { border-radius: 6px 6px 0 0; color: var(--go); font-size: 0.75rem; font-weight: 700; line-height: 16px }
+.tag {
+  display: flex;
+  justify-content: space-evenly;
+  border-radius: 6px 6px 0 0;
+  color: var(--dim);
+  font-size: min(0.72rem, 2.6vw);
+  line-height: 16px;
+  white-space: nowrap;
+}
 .last-call { box-shadow: inset 0 0 0 1px var(--go) }
-.last-call .loss { background: var(--go); color: var(--ink) }
+.last-call :is(.tag, .loss) { background: var(--go); color: var(--ink) }
 
 .pips { display: flex; flex-direction: column; align-items: center; justify-content: end; gap: 2px }
 i { flex: 0 1 7px; width: 60%; border-radius: 3px; background: var(--paint) }

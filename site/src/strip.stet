@@ -29,8 +29,9 @@ view Cell(stock: Stock) {
     class.last-call={stock.is_last_call()}
     aria-label="{notes.name(stock.note)}: {stock.present.with_noun("car", "cars")}, {stock.leaving} leaving"
   >
-    <span class="loss">
-      if stock.leaving > 0 { "−{stock.leaving}" }
+    <span class="tag">
+      {notes.letter(stock.note)}
+      if stock.leaving > 0 { <b class="loss">"−{stock.leaving}"</b> }
     </span>
     <span class="pips">
       for pip in 0..stock.present { <i class.leaving={pip < stock.leaving}></i> }

@@ -1,7 +1,8 @@
 import test_tabs { BrowserTab, css, open_tab, wait }
-import ./reading { drawn_cars }
+import ./reading { Eavesdropper, drawn_cars }
+import ./speaker { Speaker }
 
-with test_tabs
+with test_tabs, Speaker = Eavesdropper {}
 
 // Counts the roofs in the picture, and compares that with every figure on the strip.
 fn expect_strip_matches_picture(tab: BrowserTab) {

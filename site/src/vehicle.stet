@@ -13,6 +13,8 @@ pub view Vehicle(car: Car) {
     id="car-{car.id}"
     class="car pitch-{car.note % 12}"
     class.leaving={car.is_leaving}
+    class.honking={car.is_honking()}
+    class.calming={car.driver is :calming(_, _)}
     transform={placement(car)}
   >
     <g transform="rotate({car.lane.road.degrees})">
@@ -26,5 +28,13 @@ pub view Vehicle(car: Car) {
       <circle r="13.5"/>
       <text y="4.5" class.sharp={notes.is_sharp(car.note)}>{notes.name(car.note)}</text>
     </g>
+    if not car.is_rested() {
+      <circle
+        class="patience"
+        r="16"
+        pathLength="1"
+        stroke-dasharray="{car.driver.patience().to_fixed(2)} 1"
+      />
+    }
   </g>
 }

@@ -1,0 +1,9 @@
+.ring { fill: none; stroke: var(--paint); stroke-width: 6; opacity: 0; animation: spread 0.6s ease-out infinite }
+.ring:nth-child(2) { animation-delay: 0.2s }
+.ring:nth-child(3) { animation-delay: 0.4s }
+
+.cry { fill: white; stroke: var(--ink); stroke-width: 2.5; animation: pop 0.1s ease-out }
+.cry text { fill: var(--ink); stroke: none; font: italic 900 19px Arial, sans-serif; text-anchor: middle }
+
+@keyframes spread { from { scale: 0.25; opacity: 1 } }
+@keyframes pop { from { scale: 0.5 } 70% { scale: 1.15 } }

@@ -1,0 +1,61 @@
+.octaves { display: grid; grid-template-columns: 1fr 1fr; -webkit-user-select: none; user-select: none }
+.keys { position: relative; display: flex; height: 118px; margin-top: 5px; touch-action: none }
+
+.key {
+  display: flex;
+  flex: 1;
+  flex-direction: column;
+  gap: 2px;
+  align-items: center;
+  justify-content: end;
+  min-width: 0;
+  height: 100%;
+  margin: 0 1px;
+  padding: 0 0 3px;
+  border-bottom: 6px solid var(--paint);
+  border-radius: 2px 2px 8px 8px;
+  background: var(--cream);
+  color: var(--ink);
+  cursor: pointer;
+  transition: background-color 0.15s;
+}
+
+/* Each black key sits under its own twelfth of the strip, and stops short of a white key's middle. */
+.key.black {
+  position: absolute;
+  z-index: 1;
+  left: calc(100% / 12 * var(--semitone));
+  width: calc(100% / 12 - 2px);
+  height: 47%;
+  border-bottom-width: 4px;
+  border-radius: 0 0 6px 6px;
+  background: #282944;
+  box-shadow: 0 3px 4px #0006;
+  color: var(--cream);
+}
+
+.key > * { pointer-events: none }
+span { font-size: 0.68rem; line-height: 1; opacity: 0.75 }
+kbd { padding: 0; border: 0; background: none; color: inherit; font: 800 0.95rem / 1 var(--font-sans) }
+
+.key.dead {
+  border-color: #55567a;
+  background-image: repeating-linear-gradient(135deg, #77789944 0 3px, transparent 3px 8px);
+}
+.key.sounding { border-bottom-width: 2px; background: var(--paint); color: var(--ink); transition: none }
+.key.missed { animation: refuse 0.3s }
+
+@keyframes refuse {
+  25% { translate: -3px; background-color: #8a8ba8 }
+  75% { translate: 3px }
+}
+
+@media (max-width: 600px) {
+  .octaves { grid-template-columns: 1fr; gap: 10px }
+  .keys { height: 100px }
+}
+
+@media (hover: none) {
+  kbd { display: none }
+  span { font-weight: 700; opacity: 1 }
+}

@@ -1,0 +1,78 @@
+// The piano keys, and the computer keys that play them.
+import browser
+import ./driver { Press }
+import ./notes { Note }
+import ./street
+import ./strip { Strip }
+
+// Each octave takes two rows of a computer's keyboard, with the black keys above the white ones.
+const key_caps = "ZSXDCVGBHNJMQ2W3ER5T6Y7U"
+
+fn key_cap(note: Note) -> Char { Char(key_caps[note]) }
+
+// Keys go by their place and not their letter, so that they're a piano's shape in any layout.
+pub fn note_for(code: Str) -> Note? {
+  notes.all.first_where(note => code == "Key{key_cap(note)}" or code == "Digit{key_cap(note)}")
+}
+
+// A finger's events stay with the key that it first touched, unless that key lets it go. Once it
+// has, the finger can slide along the keyboard as a mouse does.
+fn free_pointer(event: PointerEvent) {
+  key = browser.event_of(event.handle)?.target?.as<Element>() else return
+  if key.has_pointer_capture(event.id) { key.release_pointer_capture(event.id) }
+}
+
+// The pointers that went down on a key, and have stayed down and on the keyboard since.
+var sliding = Set<Int>()
+
+fn strike(note: Note, pointer: Int) {
+  @sliding.add(pointer)
+  street.release(:pointer(pointer))
+  _ = street.press(Press { note, hand: :pointer(pointer) })
+}
+
+fn lift(pointer: Int) {
+  @sliding.swap_remove(pointer)
+  street.release(:pointer(pointer))
+}
+
+pub view Keyboard() {
+  <div
+    class="octaves"
+    on.pointerup={lift(event.id)}
+    on.pointercancel={lift(event.id)}
+    on.pointerleave={lift(event.id)}
+    on.contextmenu={event.prevent_default()}
+  >
+    for lowest in [0, 12] {
+      <div>
+        <Strip stocks={street.stocks[lowest..lowest + 12]}/>
+        <div class="keys">
+          for note in notes.all[lowest..lowest + 12] { <PianoKey note={note}/> }
+        </div>
+      </div>
+    }
+  </div>
+}
+
+view PianoKey(note: Note) {
+  <button
+    class="plain key pitch-{note % 12}"
+    class.black={notes.is_sharp(note)}
+    class.sounding={street.sounding.has(note)}
+    class.missed={street.latest is some(answer) and answer.note == note and answer.is_miss()}
+    class.dead={street.stocks[note].present + street.stocks[notes.octave_of(note)].present == 0}
+    style.--semitone="{note % 12}"
+    aria-label={notes.name(note)}
+    on.pointerdown={
+      if event.touch { free_pointer(event) }
+      if event.button == 0 { strike(note, event.id) }
+    }
+    on.pointerenter={if @sliding.has(event.id) { strike(note, event.id) }}
+    // Enter and screen readers click without a pointer, and get a short toot.
+    on.click={if event.click_count == 0 { _ = street.press(Press { note, length: 300 }) }}
+  >
+    <kbd>"{key_cap(note)}"</kbd>
+    <span>{notes.name(note)}</span>
+  </button>
+}

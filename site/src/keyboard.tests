@@ -1,0 +1,119 @@
+import test_tabs { css, open_tab, wait }
+import ./reading { by_distance, drawn_cars, honking }
+
+with test_tabs
+
+expect note_for("KeyZ") == 0 and note_for("KeyM") == 11 and note_for("Digit2") == 13
+expect note_for("KeyU") == 23 and note_for("KeyA") is none
+
+test "each white computer key honks its own note, for as long as it's held" {
+  tab = open_tab("/")
+  names = "C3 D3 E3 F3 G3 A3 B3 C4 D4 E4 F4 G4 A4 B4".split(' ').list()
+  for at, key in "z x c v b n m q w e r t y u".split(' ').list() {
+    tab.key_down(key)
+    wait(300ms)
+    tab.key_repeat(key)
+    expect honking(tab) == [names[at]] and tab.texts(css(".key.sounding span")) == [names[at]]
+    tab.key_up(key)
+    wait(50ms)
+    expect honking(tab) == []
+  }
+}
+
+test "a repeated note hops outward from car to car, then to the octave, and then runs out" {
+  tab = open_tab("/")
+  order = by_distance(tab, "E4", 540.0, 300.0) + by_distance(tab, "E3", 540.0, 300.0)
+  expect order.size == 5
+  for at, car in order {
+    tab.press("e")
+    expect tab.count(css("#{car.id}.honking")) == 1 and honking(tab).size == at + 1
+    if at == 0 { expect tab.is_visible("A taxi takes the E4.") }
+  }
+
+  expect tab.is_visible("No rested E4, so a bus fills in with E3.")
+  tab.press("e")
+  expect honking(tab).size == 5 and tab.is_visible("Every E is honking or out of patience.")
+  wait(300ms)
+  tab.press("e")
+  expect honking(tab) == [] and tab.count(css(".car.calming")) == 5
+  wait(400ms)
+  tab.press("e")
+  expect drawn_cars(tab, only: ".honking") == [order[0]]
+}
+
+test "a note that no car has in either octave is greyed out, and says so" {
+  tab = open_tab("/")
+  expect tab.texts(css(".key.dead span")) == ["C♯3", "F♯3", "C♯4", "F♯4"]
+  tab.press("2")
+  expect honking(tab) == [] and tab.is_visible("Nobody here has C♯4 or C♯3. Try the lights.")
+}
+
+test "a car that's due to leave sits through the green until its honk is over" {
+  tab = open_tab("/")
+  tab.set_frame_rate(20)
+  tab.press("t")
+  tab.key_down("t")
+  held = drawn_cars(tab, only: ".honking.leaving")
+  expect held.size == 1
+  tab.press("l")
+  wait(3800ms)
+  expect tab.is_visible("Brass Avenue is creeping along.")
+  expect drawn_cars(tab, only: ".honking") == held
+  wait(3s)
+  expect tab.count(css("#{held[0].id}")) == 0
+}
+
+test "the mouse slides from key to key, and lets go when it leaves the keyboard" {
+  tab = open_tab("/")
+  tab.hover("B3")
+  expect honking(tab) == []
+  tab.pointer_down()
+  tab.hover("C4")
+  wait(200ms)
+  expect honking(tab) == ["C4"]
+  tab.hover(css("h1"))
+  tab.pointer_up()
+  tab.hover("F4")
+  wait(200ms)
+  expect honking(tab) == []
+}
+
+test "fingers and keys hold their own notes, and an interrupted touch lets go" {
+  tab = open_tab("/")
+  tab.key_down("q")
+  tab.finger_down("C4", 20.0, 90.0)
+  tab.finger_down("G4", 50.0, 90.0, finger: 2)
+  expect honking(tab) == ["C4", "C4", "G4"]
+  tab.finger_move("A4", 30.0, 90.0, finger: 2)
+  tab.key_up("q")
+  wait(200ms)
+  expect honking(tab) == ["A4", "C4"]
+  tab.cancel_touch()
+  wait(200ms)
+  expect honking(tab) == []
+}
+
+test "a click, a tap and Enter each honk just one car" {
+  tab = open_tab("/")
+  tab.click("C4")
+  expect honking(tab) == ["C4"]
+  wait(200ms)
+  tab.tap("F4")
+  expect honking(tab) == ["F4"]
+  wait(200ms)
+  tab.press_in("E4", "enter")
+  expect honking(tab) == ["E4"]
+  wait(400ms)
+  expect honking(tab) == []
+}
+
+test "the browser's shortcuts don't honk, and leaving the page lets go of the keys" {
+  tab = open_tab("/")
+  tab.press("ctrl+c")
+  expect honking(tab) == []
+  tab.key_down("c")
+  tab.hide()
+  tab.show()
+  wait(200ms)
+  expect honking(tab) == []
+}

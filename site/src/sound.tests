@@ -1,0 +1,48 @@
+import test_tabs { open_tab, wait }
+import ./reading { Eavesdropper, drawn_cars }
+
+with test_tabs, Speaker = Eavesdropper {}
+
+test "a key sounds one horn, at its pitch and on its car's side, until it's let go" {
+  tab = open_tab("/")
+  tab.key_down("y")
+  wait(500ms)
+  expect Speaker.start.calls.size == 1 and Speaker.stop.calls.size == 0
+  heard = Speaker.start.calls[0].args
+  seen = drawn_cars(tab, only: ".honking")[0]
+  expect seen.id == "car-{heard.car}" and heard.blast.hertz == 440.0
+  expect seen.x < 540.0 and heard.blast.pan < 0.0
+  tab.key_up("y")
+  wait(100ms)
+  expect Speaker.stop.calls.map(call => call.args.car) == [heard.car]
+}
+
+test "a car that fills in sounds its own pitch, and a miss is silent" {
+  tab = open_tab("/")
+  for _ in 0..3 { tab.press("7") }
+  expect Speaker.start.calls.map(call => call.args.blast.hertz.to_fixed(0)) == ["466", "233"]
+}
+
+test "a horn stops when its driver's patience runs out, though the key is still down" {
+  tab = open_tab("/")
+  tab.key_down("y")
+  wait(3900ms)
+  expect Speaker.stop.calls.size == 0
+  wait(200ms)
+  expect Speaker.stop.calls.size == 1
+}
+
+test "hiding the page silences it" {
+  tab = open_tab("/")
+  tab.key_down("y")
+  tab.hide()
+  expect Speaker.stop.calls.size == 1
+}
+
+test "the volume slider reaches the speaker, and leaves the keys working" {
+  tab = open_tab("/")
+  tab.type("Volume", "50")
+  expect Speaker.wake.calls.last()?.args.volume == 0.25
+  tab.press("q")
+  expect Speaker.start.calls.size == 1
+}
