@@ -55,7 +55,7 @@ kbd { padding: 0; border: 0; background: none; color: inherit; font: 800 0.95rem
   .keys { height: 100px }
 }
 
-@media (hover: none) {
+@media (pointer: coarse) {
   kbd { display: none }
   span { font-weight: 700; opacity: 1 }
 }
