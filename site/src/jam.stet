@@ -27,6 +27,11 @@ pub fn Jam.new(seed: Int) -> Jam {
   Jam { cars, arrivals }
 }
 
+// Whether the cars that are marked to leave have their green already.
+pub fn Jam.are_leavers_moving(self) -> Bool {
+  @lights is :green and @cars.any(car => car.is_leaving and car.lane.road == @turn)
+}
+
 // Gives a key press to a car, and returns its position in `cars`.
 pub fn Jam.press(edit self, press: Press, listener: Spot) -> Int? {
   claim casting.is_right_choice(old @cars, press.note, listener, result)
@@ -90,9 +95,11 @@ pub fn Jam.advance(edit self, step: Step) {
 fn Jam.let_traffic_through(edit self, step: Step) {
   traffic.drive(edit @cars, @turn, step)
   @arrivals.admit(edit @cars, @turn)
-  if not traffic.is_settled(@cars) { return }
 
-  @lights = :red(red_time)
-  @turn = @turn.other()
-  traffic.mark_leavers(edit @cars, @turn)
+  // The forecast moves on to the next green without waiting for the other cars to pull up.
+  if not @cars.any(car => car.is_leaving) { traffic.mark_leavers(edit @cars, @turn.other()) }
+  if traffic.is_settled(@cars) {
+    @lights = :red(red_time)
+    @turn = @turn.other()
+  }
 }

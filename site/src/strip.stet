@@ -8,7 +8,11 @@ pub view Forecast() {
     <h2>"Horns on hand"</h2>
     <p id="forecast">
       <b>
-        if street.is_green { "This green takes " } else { "The next green takes " }
+        if street.gridlock.are_leavers_moving() {
+          "This green takes "
+        } else {
+          "The next green takes "
+        }
       </b>
       "{tally.describe_losses(street.stocks)}."
     </p>

@@ -37,7 +37,13 @@ test "a green takes away just what the strip said it would" {
   expect tab.texts(css("#forecast")) == ["The next green takes C3 ×2, D♯3, A3, G4 and A4."]
   tab.click("Change the lights")
   expect tab.texts(css("#forecast")) == ["This green takes C3 ×2, D♯3, A3, G4 and A4."]
-  wait(12s)
+  wait(4s)
+  expect tab.is_visible("Brass Avenue is creeping along.")
+  expect tab.texts(css("#forecast"))
+    == ["The next green takes D3 (your last), F3, G3, A♯3, B3 and F4."]
+  expect tab.count(css(".roundel", text: "D3")) == 1
+    and tab.count(css(".roundel", text: "A♯3")) == 2
+  wait(8s)
 
   after = drawn_cars(tab)
   gone = before.filter(car => not after.any(other => other.id == car.id))

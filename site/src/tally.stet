@@ -28,15 +28,15 @@ pub fn take_stock(cars: [Car]) -> List<Stock> {
   stocks
 }
 
-// Says what a green takes, as in "C3 ×2, E3 and your last G4".
+// Says what a green takes, as in "C3 ×2, E3 and G4 (your last)".
 pub fn describe_losses(stocks: [Stock]) -> Text {
   var losses = stocks.filter(stock => stock.leaving > 0).map(describe_loss)
-  last = losses.pop() else return "nothing more"
+  last = losses.pop() else return "nothing"
   if losses.is_empty() { last } else { "{losses.join(", ")} and {last}" }
 }
 
 fn describe_loss(stock: Stock) -> Text {
-  warning = if stock.is_last_call() { "your last " } else { "" }
+  warning = if stock.is_last_call() { " (your last)" } else { "" }
   times = if stock.leaving > 1 { " ×{stock.leaving}" } else { "" }
-  "{warning}{notes.name(stock.note)}{times}"
+  "{notes.name(stock.note)}{times}{warning}"
 }
