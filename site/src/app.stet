@@ -46,7 +46,7 @@ view Page() {
   >
     <header>
       <h1>"Traffic Jam " <span>"Horn Section"</span></h1>
-      <p>"Every car has one note. Play the keys, and the nearest rested driver honks it."</p>
+      <p>"Every car has one note. Play it, and the rested driver nearest the pigeon honks."</p>
     </header>
     <div class="instrument">
       <Stage/>

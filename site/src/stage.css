@@ -1,4 +1,4 @@
-.stage { position: relative; overflow: hidden; border-radius: 14px; user-select: none }
+.stage { position: relative; overflow: hidden; border-radius: 14px; cursor: crosshair; touch-action: pan-y; -webkit-user-select: none; user-select: none }
 
 /* The traffic has a layer of its own, so that moving a car doesn't repaint the scenery. */
 #traffic { position: absolute; inset: 0; width: 100%; will-change: transform }

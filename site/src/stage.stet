@@ -1,26 +1,62 @@
 // The intersection as the player sees it, from above.
 import ./honk { Honk }
-import ./roads { Road }
+import ./pigeon { Pigeon }
+import ./roads { Road, Spot }
 import ./scenery { Scenery }
 import ./signals { Signal }
 import ./street
 import ./vehicle { Vehicle }
 
+const hop = 40.0
+
+fn fly_to(event: PointerEvent) {
+  scale = F64(roads.width) / event.width
+  street.move_listener(Spot.nearest_to(event.x * scale, event.y * scale))
+}
+
+fn fly_by(east: F64, south: F64) {
+  Spot { x, y } = street.listener
+  street.move_listener(Spot.nearest_to(F64(x) + east, F64(y) + south))
+}
+
 pub view Stage() {
-  <div class="stage">
+  var is_dragging = false
+
+  <div
+    class="stage"
+    role="group"
+    aria-label="The street. The arrow keys move the pigeon."
+    tabindex="0"
+    on.keydown.left.prevent={fly_by(-hop, 0.0)}
+    on.keydown.right.prevent={fly_by(hop, 0.0)}
+    on.keydown.up.prevent={fly_by(0.0, -hop)}
+    on.keydown.down.prevent={fly_by(0.0, hop)}
+    on.pointerdown={
+      @is_dragging = event.button == 0
+      if @is_dragging { fly_to(event) }
+    }
+    on.pointermove={if @is_dragging { fly_to(event) }}
+    on.pointerup={@is_dragging = false}
+    on.pointercancel={@is_dragging = false}
+  >
     <Scenery/>
-    <svg
-      id="traffic"
-      viewBox="0 0 {roads.width} {roads.height}"
-      role="img"
-      aria-label="A jammed intersection, with {street.gridlock.cars.size} cars"
-    >
-      for road in Road.all { <Signal road={road}/> }
-      for car in street.gridlock.cars { <Vehicle car={car}/> }
-      for car in street.honking { <Honk car={car}/> }
-    </svg>
+    <Traffic/>
     <p id="caption">
-      {street.latest?.caption() else "Press a key to honk. Try Q, E and T together."}
+      {street.latest?.caption() else "Press a key to honk. Click the street to move the pigeon."}
     </p>
   </div>
+}
+
+view Traffic() {
+  <svg
+    id="traffic"
+    viewBox="0 0 {roads.width} {roads.height}"
+    role="img"
+    aria-label="A jammed intersection, with {street.gridlock.cars.size} cars"
+  >
+    for road in Road.all { <Signal road={road}/> }
+    for car in street.gridlock.cars { <Vehicle car={car}/> }
+    <Pigeon/>
+    for car in street.honking { <Honk car={car}/> }
+  </svg>
 }

@@ -7,9 +7,8 @@ import ./roads { Spot }
 import ./sound
 import ./tally
 
-const listener = Spot { x: roads.width / 2, y: roads.height / 2 }
-
 pub var gridlock = Jam(Random.below(1_000_000_000))
+pub var listener = Spot { x: roads.width / 2, y: roads.height / 2 }
 pub var is_on_timer = true
 pub var latest: Answer? = none
 
@@ -24,9 +23,9 @@ live presses =
   @honking.filter_map(car => if car.driver is :honking(held, _) { some(held) } else { none })
 
 pub fn press(key: Press) -> Answer {
-  choice = @gridlock.press(key, listener)
+  choice = @gridlock.press(key, @listener)
   if choice is some(at) {
-    sound.start(@gridlock.cars[at].id, Blast(@gridlock.cars[at], listener))
+    sound.start(@gridlock.cars[at].id, Blast(@gridlock.cars[at], @listener))
   }
 
   answer = Answer(@gridlock.cars, key.note, choice)
@@ -43,6 +42,8 @@ task release_on_blur {
     for held in copy @presses { release(held.hand) }
   }
 }
+
+pub fn move_listener(spot: Spot) { @listener = spot }
 
 pub fn change_lights() { @gridlock.change_lights() }
 

@@ -1,0 +1,39 @@
+import test_tabs { css, open_tab, wait }
+import ./reading { Eavesdropper, by_distance, drawn_cars, position }
+import ./speaker { Speaker }
+
+with test_tabs, Speaker = Eavesdropper {}
+
+test "the car nearest the pigeon answers, and is heard from the pigeon's place" {
+  tab = open_tab("/")
+  (x, y) = each((30.0, 40.0), (1050.0, 560.0))
+  tab.point_at(css("#traffic"), x, y)
+  tab.pointer_down()
+  tab.pointer_up()
+  expect position(tab, "#pigeon") == (x, y)
+
+  tab.key_down("e")
+  nearest = by_distance(tab, "E4", x, y)[0]
+  expect drawn_cars(tab, only: ".honking") == [nearest]
+  expect tab.attribute(css(".earshot"), "x2") == nearest.x.to_fixed(0)
+  expect (Speaker.start.calls[0].args.blast.pan > 0.0) == (nearest.x > x)
+}
+
+test "the pigeon follows a drag until it's let go, and stays in the picture" {
+  tab = open_tab("/")
+  tab.point_at(css("#traffic"), 540.0, 300.0)
+  tab.pointer_down()
+  tab.point_at(css("#traffic"), -100.0, 200.0)
+  tab.pointer_up()
+  tab.point_at(css("#traffic"), 700.0, 500.0)
+  expect position(tab, "#pigeon") == (0.0, 200.0)
+}
+
+test "the arrow keys move the pigeon" {
+  tab = open_tab("/")
+  for key in ["left", "left", "right", "down", "down", "down", "up"] {
+    tab.press_in(css(".stage"), key)
+  }
+
+  expect position(tab, "#pigeon") == (500.0, 380.0)
+}
