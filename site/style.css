@@ -51,6 +51,9 @@ h2 {
 .panel kbd { border: 1px solid; background: none; color: inherit; opacity: 0.7 }
 .panel p { margin: 0; line-height: 1.35 }
 
+/* A hint keeps room for two lines, so that the controls below it don't jump as it changes. */
+.hint { min-height: 2lh; color: var(--dim); font-size: 0.8rem }
+
 @media (prefers-reduced-motion: reduce) {
   * { animation: none !important; transition: none !important }
 }

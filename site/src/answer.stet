@@ -29,3 +29,11 @@ pub fn Answer.caption(self) -> Text {
     :nobody => "Nobody here has {wanted} or {octave}. Try the lights."
   }
 }
+
+// Sums up how a tune went.
+pub fn review(answers: [Answer]) -> Text {
+  exact = answers.count(answer => answer.outcome is :exact(_))
+  octave = answers.count(answer => answer.outcome is :octave(_))
+  missed = answers.count(answer => answer.is_miss())
+  "{exact} spot on, {octave} an octave off, {missed} lost in traffic."
+}

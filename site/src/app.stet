@@ -2,6 +2,8 @@
 import ./driver { Press }
 import ./keyboard { Keyboard }
 import ./signals { LightControls }
+import ./player
+import ./songbook { Songbook }
 import ./sound { Volume }
 import ./speaker { Speaker, WebAudio }
 import ./stage { Stage }
@@ -18,6 +20,7 @@ task keep_time {
     step = (now - last_frame).to_int_clamped(0, driver.longest_step)
     last_frame = now
     street.advance(step)
+    songbook.advance(step)
   }
 }
 
@@ -25,7 +28,7 @@ fn key_down(event: KeyEvent) {
   if event.ctrl or event.meta or event.alt { return }
   if keyboard.note_for(event.code) is some(note) {
     event.prevent_default()
-    if not event.repeat { _ = street.press(Press { note, hand: :key(note) }) }
+    if not event.repeat { player.press(Press { note, hand: :key(note) }) }
   } else if event.code == "KeyL" {
     event.prevent_default()
     street.change_lights()
@@ -33,7 +36,7 @@ fn key_down(event: KeyEvent) {
 }
 
 fn key_up(event: KeyEvent) {
-  if keyboard.note_for(event.code) is some(note) { street.release(:key(note)) }
+  if keyboard.note_for(event.code) is some(note) { player.release(:key(note)) }
 }
 
 view Page() {
@@ -55,6 +58,10 @@ view Page() {
         <Keyboard/>
       </section>
     </div>
-    <aside><LightControls/><Volume/></aside>
+    <aside>
+      <LightControls/>
+      <Songbook/>
+      <Volume/>
+    </aside>
   </main>
 }

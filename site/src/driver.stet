@@ -54,6 +54,11 @@ pub fn Driver.released(self, hand: Hand) -> Driver {
   }
 }
 
+// The note that a honking driver was asked for.
+pub fn Driver.answering(self) -> Note? {
+  if self is :honking(press, _) { press.note } else { none }
+}
+
 // How much patience is left, from 0 to 1.
 pub fn Driver.patience(self) -> F64 {
   match self {

@@ -43,7 +43,11 @@ kbd { padding: 0; border: 0; background: none; color: inherit; font: 800 0.95rem
   background-image: repeating-linear-gradient(135deg, #77789944 0 3px, transparent 3px 8px);
 }
 .key.sounding { border-bottom-width: 2px; background: var(--paint); color: var(--ink); transition: none }
+.key.next { box-shadow: inset 0 0 0 4px #ff2e93, 0 0 14px #ff2e93 }
+.key.next::before { content: "▼"; color: #ff2e93; line-height: 1; animation: beckon 0.4s infinite alternate }
 .key.missed { animation: refuse 0.3s }
+
+@keyframes beckon { to { translate: 0 -4px } }
 
 @keyframes refuse {
   25% { translate: -3px; background-color: #8a8ba8 }

@@ -2,6 +2,8 @@
 import browser
 import ./driver { Press }
 import ./notes { Note }
+import ./player
+import ./songbook
 import ./street
 import ./strip { Strip }
 
@@ -22,19 +24,12 @@ fn free_pointer(event: PointerEvent) {
   if key.has_pointer_capture(event.id) { key.release_pointer_capture(event.id) }
 }
 
-// The pointers that went down on a key, and have stayed down and on the keyboard since.
-var sliding = Set<Int>()
-
 fn strike(note: Note, pointer: Int) {
-  @sliding.add(pointer)
-  street.release(:pointer(pointer))
-  _ = street.press(Press { note, hand: :pointer(pointer) })
+  lift(pointer)
+  player.press(Press { note, hand: :pointer(pointer) })
 }
 
-fn lift(pointer: Int) {
-  @sliding.swap_remove(pointer)
-  street.release(:pointer(pointer))
-}
+fn lift(pointer: Int) { player.release(:pointer(pointer)) }
 
 pub view Keyboard() {
   <div
@@ -61,6 +56,7 @@ view PianoKey(note: Note) {
     class.black={notes.is_sharp(note)}
     class.sounding={street.sounding.has(note)}
     class.missed={street.latest is some(answer) and answer.note == note and answer.is_miss()}
+    class.next={songbook.next_note == note}
     class.dead={street.stocks[note].present + street.stocks[notes.octave_of(note)].present == 0}
     style.--semitone="{note % 12}"
     aria-label={notes.name(note)}
@@ -68,9 +64,9 @@ view PianoKey(note: Note) {
       if event.touch { free_pointer(event) }
       if event.button == 0 { strike(note, event.id) }
     }
-    on.pointerenter={if @sliding.has(event.id) { strike(note, event.id) }}
+    on.pointerenter={if player.is_down(:pointer(event.id)) { strike(note, event.id) }}
     // Enter and screen readers click without a pointer, and get a short toot.
-    on.click={if event.click_count == 0 { _ = street.press(Press { note, length: 300 }) }}
+    on.click={if event.click_count == 0 { player.press(Press { note, length: 300 }) }}
   >
     <kbd>"{key_cap(note)}"</kbd>
     <span>{notes.name(note)}</span>

@@ -17,10 +17,7 @@ pub live is_green = @gridlock.lights is :green
 pub live honking = @gridlock.cars.filter(car => car.is_honking())
 
 // The keys that are being answered, which for a car that fills in isn't its own note.
-pub live sounding = @presses.map(held => held.note)
-
-live presses =
-  @honking.filter_map(car => if car.driver is :honking(held, _) { some(held) } else { none })
+pub live sounding = @honking.filter_map(car => car.driver.answering())
 
 pub fn press(key: Press) -> Answer {
   choice = @gridlock.press(key, @listener)
@@ -34,14 +31,6 @@ pub fn press(key: Press) -> Answer {
 }
 
 pub fn release(hand: Hand) { @gridlock.release(hand) }
-
-// A key that's let go in another window is never reported, so this lets go of them all.
-task release_on_blur {
-  loop {
-    await Window.wait_for(["blur"])
-    for held in copy @presses { release(held.hand) }
-  }
-}
 
 pub fn move_listener(spot: Spot) { @listener = spot }
 
