@@ -2,6 +2,7 @@
 import ./driver { Press }
 import ./keyboard { Keyboard }
 import ./signals { LightControls }
+import ./looper { Looper }
 import ./player
 import ./songbook { Songbook }
 import ./sound { Volume }
@@ -21,17 +22,22 @@ task keep_time {
     last_frame = now
     street.advance(step)
     songbook.advance(step)
+    looper.advance(step)
   }
 }
 
 fn key_down(event: KeyEvent) {
   if event.ctrl or event.meta or event.alt { return }
-  if keyboard.note_for(event.code) is some(note) {
-    event.prevent_default()
-    if not event.repeat { player.press(Press { note, hand: :key(note) }) }
-  } else if event.code == "KeyL" {
-    event.prevent_default()
-    street.change_lights()
+  note = keyboard.note_for(event.code)
+  if note is none and event.code is not "KeyL" | "KeyP" { return }
+
+  // Otherwise a select that has the focus would jump to the option that starts with this letter.
+  event.prevent_default()
+  if event.repeat { return }
+  match note {
+    some(played) => player.press(Press { note: played, hand: :key(played) })
+    none if event.code == "KeyL" => street.change_lights()
+    none => looper.stomp()
   }
 }
 
@@ -61,6 +67,7 @@ view Page() {
     <aside>
       <LightControls/>
       <Songbook/>
+      <Looper/>
       <Volume/>
     </aside>
   </main>

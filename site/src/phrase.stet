@@ -15,3 +15,12 @@ pub fn Phrase.play(edit self, step: Step) -> List<Press> {
 }
 
 pub fn Phrase.is_over(self) -> Bool { @position >= @length }
+
+// Like `play`, but starts again at the end. A step's time beyond the end is carried over, so that
+// the loop keeps its tempo.
+pub fn Phrase.play_round(edit self, step: Step) -> List<Press> {
+  before_end = @play(step)
+  if not @is_over() { return before_end }
+  @position -= @length + step
+  before_end + @play(step)
+}

@@ -1,5 +1,7 @@
-// The player's own presses, from any device. The street answers them, and the songbook listens in.
+// The player's own presses, from any device. The street answers them, and the songbook and the
+// loop pedal listen in.
 import ./driver { Hand, Press }
+import ./looper
 import ./songbook
 import ./street
 
@@ -8,11 +10,13 @@ var hands_down = Set<Hand>()
 pub fn press(key: Press) {
   if key.hand != :automatic { @hands_down.add(key.hand) }
   songbook.hear(street.press(key))
+  looper.hear_press(key)
 }
 
 pub fn release(hand: Hand) {
   @hands_down.swap_remove(hand)
   street.release(hand)
+  looper.hear_release(hand)
 }
 
 pub fn is_down(hand: Hand) -> Bool { @hands_down.has(hand) }

@@ -1,0 +1,55 @@
+// A loop pedal. It records keys and not cars, so each time round, the loop is played by whoever is
+// in the jam by then. Times are in milliseconds.
+import ./driver { Hand, Press, Step }
+import ./phrase { Cue, Phrase }
+
+const shortest_loop = 500
+pub const longest_loop = 20_000
+
+// For each hand that's still down, `held` has the position of its cue.
+pub data Recording { cues: List<Cue> = [], held: Map<Hand, Int> = Map(), elapsed: Int = 0 }
+
+pub type Pedal = empty | armed | recording(Recording) | looping(Phrase)
+
+// One button does it all, as on a guitarist's pedal.
+pub fn Pedal.stomp(edit self) {
+  self = match self {
+    :empty => :armed
+    :recording(tape) => :looping(tape.so_far())
+    :armed | :looping(_) => :empty
+  }
+}
+
+// Recording starts with the first note, so that the loop has no gap before it.
+pub fn Pedal.press(edit self, press: Press) {
+  if self is :armed { self = :recording(Recording {}) }
+  if edit self is :recording(tape) {
+    tape.held[press.hand] = tape.cues.size
+    tape.cues.push(Cue { at: tape.elapsed, note: press.note, length: press.length })
+  }
+}
+
+pub fn Pedal.release(edit self, hand: Hand) {
+  if edit self is :recording(tape) { tape.let_go(hand) }
+}
+
+fn Recording.let_go(edit self, hand: Hand) {
+  position = @held.swap_remove(hand) else return
+  edit cue = @cues[position]
+  cue.length = min(cue.length, driver.honk_length(@elapsed - cue.at))
+}
+
+// The loop that this would make if it ended now. It's a millisecond longer than the time that has
+// passed, so that it takes in a note that was played this very instant.
+pub fn Recording.so_far(take self) -> Phrase {
+  for hand in @held.keys() { @let_go(hand) }
+  Phrase { cues: @cues, length: max(@elapsed + 1, shortest_loop) }
+}
+
+// Returns the loop's presses that fall due.
+pub fn Pedal.advance(edit self, step: Step) -> List<Press> {
+  if edit self is :looping(playing) { return playing.play_round(step) }
+  if edit self is :recording(tape) { tape.elapsed += step }
+  if self is :recording(tape) and tape.elapsed >= longest_loop { @stomp() }
+  []
+}
