@@ -1,6 +1,7 @@
 // Makes the cars that join the back of the jam.
 import random
 import ./car { Car, Kind }
+import ./districts { District }
 import ./notes { Note }
 import ./roads { Lane, Road }
 import ./traffic
@@ -8,7 +9,7 @@ import ./traffic
 // A car only joins if it can pull far enough into the picture to show the note on its roof.
 const label_margin = 18.0
 
-pub type Arrivals { dice: random.Rng, next_id: Int = 0 }
+pub type Arrivals { pub district: District = :everywhere, dice: random.Rng, next_id: Int = 0 }
 
 pub fn Arrivals.new(seed: Int) -> Arrivals { Arrivals { dice: random.new(seed) } }
 
@@ -51,13 +52,13 @@ fn Arrivals.next_car(edit self, cars: [Car], lane: Lane) -> Car? {
 
 fn fits(kind: Kind, room: F64) -> Bool { kind.length / 2.0 + label_margin <= room }
 
+// A scarce note is likelier than a plentiful one. So gaps in the scale come and go, but it never
+// drifts into being unplayable.
 fn Arrivals.pick_note(edit self, cars: [Car]) -> Note {
-  weights = notes.all.map(note => likelihood(note, cars.count(car => car.note == note)))
-  notes.all[@dice.weighted(weights) else panic("every note has a chance")]
-}
+  weights = notes.all.map(note => {
+    on_hand = cars.count(car => car.note == note)
+    @district.share_of(note) / F64(1 + on_hand * on_hand)
+  })
 
-// White keys are likelier than black ones, and scarce notes likelier than plentiful ones. So gaps
-// in the keyboard come and go, but it never drifts into being unplayable.
-fn likelihood(note: Note, on_hand: Int) -> F64 {
-  (if notes.is_sharp(note) { 1.0 } else { 6.0 }) / F64(1 + on_hand * on_hand)
+  notes.all[@dice.weighted(weights) else panic("every district has some notes")]
 }

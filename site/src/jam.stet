@@ -3,6 +3,7 @@
 import ./arrivals { Arrivals }
 import ./car { Car }
 import ./casting
+import ./districts { District }
 import ./driver { Hand, Press, Step }
 import ./roads { Road, Spot }
 import ./traffic
@@ -26,6 +27,10 @@ pub fn Jam.new(seed: Int) -> Jam {
   traffic.mark_leavers(edit cars, :avenue)
   Jam { cars, arrivals }
 }
+
+pub fn Jam.district(self) -> District { @arrivals.district }
+
+pub fn Jam.set_district(edit self, district: District) { @arrivals.district = district }
 
 // Whether the cars that are marked to leave have their green already.
 pub fn Jam.are_leavers_moving(self) -> Bool {

@@ -1,4 +1,5 @@
 // The traffic lights, both in the picture and as a control.
+import ./districts { District }
 import ./roads { Road }
 import ./scenery
 import ./street
@@ -46,6 +47,12 @@ pub view LightControls() {
         on.change={street.set_timer(checked)}
       />
       "Change them on a timer"
+    </label>
+    <label>
+      "New cars come from"
+      <select value={street.gridlock.district()} on.change={street.set_district(value)}>
+        for district in District.all { <option value={district.name}>{district.title}</option> }
+      </select>
     </label>
   </section>
 }

@@ -1,5 +1,5 @@
 import test_tabs { becomes_true, css, open_tab, wait }
-import ./reading { Eavesdropper }
+import ./reading { Eavesdropper, drawn_cars }
 import ./speaker { Speaker }
 
 with test_tabs, Speaker = Eavesdropper {}
@@ -25,4 +25,16 @@ test "with the timer off, the lights wait for the player" {
   expect tab.is_visible("Brass Avenue goes when you say.")
   tab.click("Change the lights")
   expect tab.is_visible("Brass Avenue is creeping along.")
+}
+
+test "cars from the jazz club bring only the blues scale" {
+  tab = open_tab("/")
+  tab.set_frame_rate(10)
+  before = drawn_cars(tab).map(car => car.id)
+  tab.type("New cars come from", "The jazz club (C blues)")
+  tab.press("l")
+  wait(10s)
+  arrived = drawn_cars(tab).filter(car => not before.has(car.id))
+  blues = "C3 D♯3 F3 F♯3 G3 A♯3 C4 D♯4 F4 F♯4 G4 A♯4".split(' ').list()
+  expect arrived.size >= 4 and arrived.all(car => blues.has(car.note))
 }

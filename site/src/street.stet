@@ -1,5 +1,6 @@
 // The state of the street, and the things that a player can do to it.
 import ./answer { Answer }
+import ./districts { District }
 import ./driver { Hand, Press, Step }
 import ./horn { Blast }
 import ./jam { Jam }
@@ -35,6 +36,8 @@ pub fn release(hand: Hand) { @gridlock.release(hand) }
 pub fn move_listener(spot: Spot) { @listener = spot }
 
 pub fn change_lights() { @gridlock.change_lights() }
+
+pub fn set_district(district: District) { @gridlock.set_district(district) }
 
 pub fn set_timer(is_on: Bool) { @is_on_timer = is_on }
 
