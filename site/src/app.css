@@ -16,6 +16,7 @@ h1 { margin: 0; color: var(--cream); font: italic 900 1.95rem / 1 var(--font-hea
 h1 span { display: block; color: var(--amber); text-shadow: 2px 2px 0 #c2364f }
 
 aside { grid-area: controls; display: grid; gap: 10px; align-content: start }
+footer { display: grid; grid-template-columns: 1fr auto; align-items: center }
 .instrument { grid-area: instrument; display: grid; gap: 10px; align-content: start }
 .dashboard { padding: 10px 12px 12px; border-radius: 14px; background: var(--panel) }
 

@@ -1,5 +1,6 @@
 // A keyboard made of gridlocked cars.
 import ./driver { Press }
+import ./help { Help }
 import ./keyboard { Keyboard }
 import ./signals { LightControls }
 import ./looper { Looper }
@@ -68,7 +69,7 @@ view Page() {
       <LightControls/>
       <Songbook/>
       <Looper/>
-      <Volume/>
+      <footer><Volume/><Help/></footer>
     </aside>
   </main>
 }

@@ -1,5 +1,5 @@
-import test_tabs { open_tab }
-import ./reading { drawn_cars }
+import test_tabs { css, open_tab, wait }
+import ./reading { drawn_cars, honking }
 
 with test_tabs
 
@@ -11,4 +11,15 @@ test "the page opens on a full jam, with the front of the avenue marked to leave
 
   leavers = drawn_cars(tab, only: ".leaving")
   expect leavers.size == 6 and leavers.all(car => car.x > 850.0)
+}
+
+test "a key that's let go while the help is open doesn't stick" {
+  tab = open_tab("/")
+  tab.key_down("q")
+  tab.click("How it works")
+  expect tab.is_visible("Back to the jam")
+  tab.key_up("q")
+  tab.click("Back to the jam")
+  wait(200ms)
+  expect honking(tab) == [] and not tab.is_visible("Back to the jam")
 }

@@ -55,7 +55,7 @@ view Traffic() {
     aria-label="A jammed intersection, with {street.gridlock.cars.size} cars"
   >
     for road in Road.all { <Signal road={road}/> }
-    for car in street.gridlock.cars { <Vehicle car={car}/> }
+    for car in street.gridlock.cars { <Vehicle id="car-{car.id}" car={car}/> }
     <Pigeon/>
     for car in street.honking { <Honk car={car}/> }
   </svg>

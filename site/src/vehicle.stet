@@ -8,14 +8,14 @@ pub fn placement(car: Car) -> Text {
   "translate({x.to_fixed(1)} {y.to_fixed(1)})"
 }
 
-pub view Vehicle(car: Car) {
+pub view Vehicle(car: Car, ...g) {
   <g
-    id="car-{car.id}"
     class="car pitch-{car.note % 12}"
     class.leaving={car.is_leaving}
     class.honking={car.is_honking()}
     class.calming={car.driver is :calming(_, _)}
     transform={placement(car)}
+    ...
   >
     <g transform="rotate({car.lane.road.degrees})">
       if car.is_leaving {
