@@ -39,20 +39,29 @@ h2 {
   text-transform: uppercase;
 }
 
+dialog { border-color: var(--line); background: var(--panel) }
+
 .panel {
   display: grid;
-  gap: 8px;
-  align-content: start;
-  padding: 12px;
+  gap: 7px;
+  align-content: space-evenly;
+  padding: 8px 12px;
   border-radius: 14px;
   background: var(--panel);
   font-size: 0.875rem;
 }
+.panel button:not(.primary, .recording) { background: var(--line) }
+.panel button:not(.primary, .recording):hover { background: #464974 }
+.panel select { border-color: #5a5d8a; background-color: var(--night) }
 .panel kbd { border: 1px solid; background: none; color: inherit; opacity: 0.7 }
 .panel p { margin: 0; line-height: 1.35 }
 
 /* A hint keeps room for two lines, so that the controls below it don't jump as it changes. */
 .hint { min-height: 2lh; color: var(--dim); font-size: 0.8rem }
+
+@media (pointer: coarse) {
+  .panel kbd { display: none }
+}
 
 @media (prefers-reduced-motion: reduce) {
   * { animation: none !important; transition: none !important }

@@ -23,3 +23,12 @@ test "a key that's let go while the help is open doesn't stick" {
   wait(200ms)
   expect honking(tab) == [] and not tab.is_visible("Back to the jam")
 }
+
+test "the street and all the keys fit in the window" {
+  tab = open_tab("/")
+  (width, height) = each((390, 800), (820, 1100), (1366, 650), (1920, 1000))
+  tab.resize(width, height)
+  expect not tab.overflows_horizontally(css("html"))
+  last_key = tab.bounding_box("B4")
+  expect tab.bounding_box(css(".stage")).y >= 0.0 and last_key.y + last_key.height <= F64(height)
+}

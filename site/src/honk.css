@@ -7,3 +7,8 @@
 
 @keyframes spread { from { scale: 0.25; opacity: 1 } }
 @keyframes pop { from { scale: 0.5 } 70% { scale: 1.15 } }
+
+@media (max-width: 600px) {
+  .cry { scale: 1.2 }
+  .ring { stroke-width: 12 }
+}

@@ -42,6 +42,7 @@ kbd { padding: 0; border: 0; background: none; color: inherit; font: 800 0.95rem
   border-color: #55567a;
   background-image: repeating-linear-gradient(135deg, #77789944 0 3px, transparent 3px 8px);
 }
+.key:is(.down, :active) { border-bottom-width: 2px }
 .key.sounding { border-bottom-width: 2px; background: var(--paint); color: var(--ink); transition: none }
 .key.next { box-shadow: inset 0 0 0 4px #ff2e93, 0 0 14px #ff2e93 }
 .key.next::before { content: "▼"; color: #ff2e93; line-height: 1; animation: beckon 0.4s infinite alternate }

@@ -54,6 +54,7 @@ view PianoKey(note: Note) {
   <button
     class="plain key pitch-{note % 12}"
     class.black={notes.is_sharp(note)}
+    class.down={player.is_down(:key(note))}
     class.sounding={street.sounding.has(note)}
     class.missed={street.latest is some(answer) and answer.note == note and answer.is_miss()}
     class.next={songbook.next_note == note}

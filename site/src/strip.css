@@ -1,9 +1,10 @@
-header { display: flex; gap: 0 1rem; align-items: baseline; justify-content: space-between; margin-bottom: 6px }
+/* The height is fixed, so that the keys below don't move when the forecast wraps. */
+header { display: flex; gap: 0 1rem; align-items: center; justify-content: space-between; height: 20px; margin-bottom: 6px }
 h2 { flex: none }
-p { margin: 0; font-size: 0.85rem }
+p { margin: 0; font-size: 0.85rem; line-height: 1.05 }
 b { color: var(--go); font-weight: 600 }
 
-.strip { display: grid; grid-template-columns: repeat(12, minmax(0, 1fr)); margin: 0; padding: 0; list-style: none }
+.strip { display: grid; grid-template-columns: repeat(12, minmax(0, 1fr)); margin: 0; padding: 0; list-style: none; container-type: inline-size }
 
 li {
   display: grid;
@@ -21,7 +22,7 @@ li {
   justify-content: space-evenly;
   border-radius: 6px 6px 0 0;
   color: var(--dim);
-  font-size: min(0.72rem, 2.6vw);
+  font-size: min(0.72rem, 2.8cqw);
   line-height: 16px;
   white-space: nowrap;
 }
@@ -33,8 +34,7 @@ i { flex: 0 1 7px; width: 60%; border-radius: 3px; background: var(--paint) }
 i.leaving { border: 1px dashed var(--go); background: #4dffa626 }
 
 @media (max-width: 900px) {
-  header { display: block }
-
-  /* The keys below mustn't move when the forecast wraps. */
-  p { min-height: 2lh; font-size: 0.8rem }
+  header { height: 34px }
+  h2 { width: 4rem }
+  p { font-size: 0.78rem; text-align: end }
 }

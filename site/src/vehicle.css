@@ -15,3 +15,7 @@
 .honking .patience { stroke: var(--ink) }
 
 @keyframes shudder { from { scale: 1.06; rotate: -1.2deg } to { scale: 1.1; rotate: 1.2deg } }
+
+@media (max-width: 600px) {
+  .roundel, .patience { scale: 1.35 }
+}
