@@ -8,6 +8,8 @@
 .green .stop { fill: #4a2230; stroke: none }
 .green .go { fill: var(--go); stroke: #4dffa655 }
 
+button[aria-disabled=true] { opacity: 0.5; cursor: default }
+
 #lights { --lamp: var(--stop); display: flex; gap: 10px; align-items: center; font-variant-numeric: tabular-nums }
 #lights.green { --lamp: var(--go) }
 #lights::before {

@@ -31,10 +31,11 @@ pub view LightControls() {
   <section class="panel">
     <h2>"The lights"</h2>
     <p id="lights" class.green={street.is_green}>{@status}</p>
+    // A disabled button would lose the focus, and in some browsers swallow the notes' keys too.
     <button
       class="primary"
       aria-keyshortcuts="L"
-      disabled={street.is_green}
+      aria-disabled={street.is_green}
       on.click={street.change_lights()}
     >
       "Change the lights" <kbd aria-hidden="true">"L"</kbd>

@@ -24,7 +24,7 @@ test "with the timer off, the lights wait for the player" {
   wait(15s)
   expect tab.is_visible("Brass Avenue goes when you say.")
   tab.click("Change the lights")
-  expect tab.is_visible("Brass Avenue is creeping along.")
+  expect tab.is_visible("Brass Avenue is creeping along.") and tab.is_focused("Change the lights")
 }
 
 test "cars from the jazz club bring only the blues scale" {
