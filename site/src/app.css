@@ -2,11 +2,10 @@
 main {
   display: grid;
   grid-template:
-    "title instrument" min-content
-    "controls instrument" auto / 290px minmax(0, max(640px, (100dvh - 274px) * 1.8));
+    "title instrument" auto
+    "controls instrument" 1fr / 290px minmax(0, max(640px, (100dvh - 274px) * 1.8));
   gap: 10px 16px;
-  place-content: center;
-  min-height: 100dvh;
+  justify-content: center;
   padding: 14px;
   background: var(--night);
 }
