@@ -32,3 +32,10 @@ test "the street and all the keys fit in the window" {
   last_key = tab.bounding_box("B4")
   expect tab.bounding_box(css(".stage")).y >= 0.0 and last_key.y + last_key.height <= F64(height)
 }
+
+test "the page stands up to random use" {
+  set_time_limit(5m)
+  tab = open_tab("/")
+  tab.set_frame_rate(10)
+  tab.run_random_steps(40)
+}

@@ -30,7 +30,11 @@ pub fn Jam.new(seed: Int) -> Jam {
 
 pub fn Jam.district(self) -> District { @arrivals.district }
 
-pub fn Jam.set_district(edit self, district: District) { @arrivals.district = district }
+pub fn Jam.set_district(edit self, district: District) {
+  claim identical(@cars, old @cars)
+
+  @arrivals.district = district
+}
 
 // Whether the cars that are marked to leave have their green already.
 pub fn Jam.are_leavers_moving(self) -> Bool {

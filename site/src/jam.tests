@@ -102,3 +102,15 @@ test "however it's played, cars never collide and the green comes to an end" (
 
   finish_green(edit jam)
 }
+
+test "a green ends even if every driver honks whenever they can" {
+  var jam = Jam(1)
+  jam.change_lights()
+  for _ in 0..3000 {
+    for note in notes.all { _ = jam.press(Press { note, length: 130 }, middle) }
+    jam.advance(50)
+  }
+
+  expect jam.turn == :street
+  expect_orderly(jam)
+}

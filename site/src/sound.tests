@@ -1,4 +1,4 @@
-import test_tabs { open_tab, wait }
+import test_tabs { css, open_tab, wait }
 import ./reading { Eavesdropper, drawn_cars }
 
 with test_tabs, Speaker = Eavesdropper {}
@@ -45,4 +45,26 @@ test "the volume slider reaches the speaker, and leaves the keys working" {
   expect Speaker.wake.calls.last()?.args.volume == 0.25
   tab.press("q")
   expect Speaker.start.calls.size == 1
+}
+
+test "with a tune, a loop and the player all at once, just the honking cars are heard" {
+  set_time_limit(5m)
+  tab = open_tab("/")
+  tab.set_frame_rate(10)
+  for key in ["p", "t", "z", "p", "l"] { tab.press(key) }
+  tab.click("Listen")
+  for _ in 0..20 {
+    tab.press("b")
+    wait(300ms)
+    stopped = Speaker.stop.calls.map(call => call.args.car)
+    var heard = Speaker.start.calls.map(call => call.args.car)
+    for car in stopped {
+      _ = heard.remove(heard.find(car) else panic("it never started"))
+    }
+
+    expect tab.count(css(".car.honking")) == heard.size
+    for car in heard { expect tab.count(css("#car-{car}.honking")) == 1 }
+  }
+
+  expect Speaker.start.calls.size > 40
 }

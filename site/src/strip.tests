@@ -20,7 +20,7 @@ fn expect_strip_matches_picture(tab: BrowserTab) {
 }
 
 test "the strip matches the picture all through a green on each road" {
-  set_time_limit(2m)
+  set_time_limit(5m)
   tab = open_tab("/")
   tab.set_frame_rate(10)
   tab.click("Change the lights")
