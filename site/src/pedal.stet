@@ -41,9 +41,10 @@ fn Recording.let_go(edit self, hand: Hand) {
 
 // The loop that this would make if it ended now. It's a millisecond longer than the time that has
 // passed, so that it takes in a note that was played this very instant.
-pub fn Recording.so_far(take self) -> Phrase {
-  for hand in @held.keys() { @let_go(hand) }
-  Phrase { cues: @cues, length: max(@elapsed + 1, shortest_loop) }
+pub fn Recording.so_far(self) -> Phrase {
+  var finished = copy self
+  for hand, _ in @held { finished.let_go(hand) }
+  Phrase { cues: finished.cues, length: max(@elapsed + 1, shortest_loop) }
 }
 
 // Returns the loop's presses that fall due.
