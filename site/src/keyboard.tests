@@ -117,3 +117,13 @@ test "the browser's shortcuts don't honk, and leaving the page lets go of the ke
   wait(200ms)
   expect honking(tab) == []
 }
+
+test "a car that fills in lights the key that was pressed, and shows its patience draining" {
+  tab = open_tab("/")
+  tab.press("7")
+  tab.key_down("7")
+  wait(1s)
+  expect honking(tab) == ["A♯3"] and tab.texts(css(".key.sounding span")) == ["A♯4"]
+  expect tab.texts(css(".cry")) == ["AWOOGA"]
+  expect tab.attribute(css(".patience"), "stroke-dasharray") == "0.75 1"
+}

@@ -16,6 +16,8 @@ test "a riff is drawn, and goes round until it's cleared" {
   tab.press("p")
   expect tab.attribute(css(".roll .pitch-0"), "y") == "13"
   expect tab.attribute(css(".roll .pitch-7"), "y") == "6"
+  expect tab.attribute(css(".roll .pitch-7"), "x") == "1000"
+  expect tab.attribute(css(".roll .pitch-7"), "width") == "130"
   wait(100ms)
   for note in ["C4", "G4", "C4", "G4"] {
     expect honking(tab) == [note]

@@ -34,6 +34,7 @@ test "a green takes away just what the strip said it would" {
   tab = open_tab("/")
   tab.set_frame_rate(10)
   before = drawn_cars(tab)
+  expect tab.name_of(css("#stock-0")) == "C3: 3 cars, 2 leaving"
   expect tab.texts(css("#forecast")) == ["The next green takes C3 ×2, D♯3, A3, G4 and A4."]
   tab.click("Change the lights")
   expect tab.texts(css("#forecast")) == ["This green takes C3 ×2, D♯3, A3, G4 and A4."]
