@@ -68,6 +68,8 @@ view PianoKey(note: Note) {
     on.pointerenter={if player.is_down(:pointer(event.id)) { strike(note, event.id) }}
     // Enter and screen readers click without a pointer, and get a short toot.
     on.click={if event.click_count == 0 { player.press(Press { note, length: 300 }) }}
+    // A held Enter would click again and again, and so set off one car after another.
+    on.keydown.enter={if event.repeat { event.prevent_default() }}
   >
     <kbd>"{key_cap(note)}"</kbd>
     <span>{notes.name(note)}</span>

@@ -127,3 +127,11 @@ test "a car that fills in lights the key that was pressed, and shows its patienc
   expect tab.texts(css(".cry")) == ["AWOOGA"]
   expect tab.attribute(css(".patience"), "stroke-dasharray") == "0.75 1"
 }
+
+test "holding Enter on a piano key is one press" {
+  tab = open_tab("/")
+  tab.focus("E4")
+  tab.key_down("enter")
+  tab.key_repeat("enter")
+  expect honking(tab) == ["E4"]
+}
