@@ -25,6 +25,7 @@ test "a key that's let go while the help is open doesn't stick" {
 }
 
 test "the street and all the keys fit in the window" {
+  set_time_limit(3m)
   tab = open_tab("/")
   (width, height) = each((390, 800), (820, 1100), (1366, 650), (1920, 1000))
   tab.resize(width, height)

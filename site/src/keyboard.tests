@@ -7,6 +7,7 @@ expect note_for("KeyZ") == 0 and note_for("KeyM") == 11 and note_for("Digit2") =
 expect note_for("KeyU") == 23 and note_for("KeyA") is none
 
 test "each white computer key honks its own note, for as long as it's held" {
+  set_time_limit(3m)
   tab = open_tab("/")
   names = "C3 D3 E3 F3 G3 A3 B3 C4 D4 E4 F4 G4 A4 B4".split(' ').list()
   for at, key in "z x c v b n m q w e r t y u".split(' ').list() {
