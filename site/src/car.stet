@@ -39,7 +39,16 @@ pub fn Car.tail(self) -> F64 { @nose - @kind.length }
 
 pub fn Car.middle(self) -> (F64, F64) { @lane.point(@nose - @kind.length / 2.0) }
 
+// Where the car counts as being: at its middle, or at the picture's edge if that's beyond it.
 pub fn Car.spot(self) -> Spot {
+  spec along = @nose - @kind.length / 2.0
+  spec exact = match @lane.road {
+    :avenue => (along, [250.0, 300.0, 350.0][@lane.number])
+    :street => ([490.0, 540.0, 590.0][@lane.number], along)
+  }
+
+  claim roads.is_rounded(result.x, exact.0, 1080.0) and roads.is_rounded(result.y, exact.1, 600.0)
+
   (x, y) = @middle()
   Spot.nearest_to(x, y)
 }

@@ -5,12 +5,22 @@ import ./roads { Spot }
 
 pub spec fn can_play(car: Car, note: Note) -> Bool { car.note == note and car.driver is :rested }
 
+// The square of the straight line between two spots. The claims don't use the code's own measure,
+// since a slip in that would then be in both.
+spec fn squared_line(from: Spot, to: Spot) -> Int {
+  (east, south) = (to.x - from.x, to.y - from.y)
+  east * east + south * south
+}
+
 // Whether `choice` is the position of the nearest car that can play `note`, or none if none can.
+// Of two that are equally near, it has to be the earlier.
 spec fn is_nearest(cars: [Car], note: Note, listener: Spot, choice: Int?) -> Bool {
   at = choice else return every car in cars { not can_play(car, note) }
-  0 <= at < cars.size and can_play(cars[at], note) and every other in cars {
+  0 <= at < cars.size and can_play(cars[at], note) and every other_at, other in cars {
     if can_play(other, note) {
-      listener.distance_squared(cars[at].spot()) <= listener.distance_squared(other.spot())
+      chosen = squared_line(listener, cars[at].spot())
+      rival = squared_line(listener, other.spot())
+      chosen < rival or (chosen == rival and at <= other_at)
     }
   }
 }
@@ -29,14 +39,13 @@ pub fn choose(cars: [Car], note: Note, listener: Spot) -> Int? {
   nearest_rested(cars, notes.octave_of(note), listener)
 }
 
-// Of two cars that are equally near, this takes the one that has waited longer.
 fn nearest_rested(cars: [Car], note: Note, listener: Spot) -> Int? {
   claim is_nearest(cars, note, listener, result)
 
   var nearest: Int? = none, least = 0
   for at, car in cars {
     invariant is_nearest(cars[..at], note, listener, nearest)
-    invariant if nearest is some(best) { least == listener.distance_squared(cars[best].spot()) }
+    invariant if nearest is some(best) { least == squared_line(listener, cars[best].spot()) }
 
     if car.note != note or not car.is_rested() { continue }
     distance = listener.distance_squared(car.spot())

@@ -24,7 +24,7 @@ pub fn Road.other(self) -> Road {
 pub fn Road.stop_line(self) -> F64 { @length / 2.0 - half_width - crosswalk_depth }
 pub fn Road.far_curb(self) -> F64 { @length / 2.0 + half_width }
 
-pub data Lane { road: Road, number: Int }
+pub data Lane { road: Road, number: Int } where 0 <= number < lanes_per_road
 
 pub fn Road.lanes(self) -> List<Lane> {
   List.filled_by(lanes_per_road, number => Lane { road: self, number })
@@ -42,7 +42,17 @@ pub fn Lane.point(self, along: F64) -> (F64, F64) {
 // A place in the picture. It's in whole units, so that "nearest" is exact.
 pub data Spot { x: Int, y: Int } where 0 <= x <= width and 0 <= y <= height
 
+// Whether `whole` is the nearest number to `exact`, of those from 0 to `edge`.
+pub spec fn is_rounded(whole: Int, exact: F64, edge: F64) -> Bool {
+  0 <= whole <= width
+    and (if exact < 0.0 { whole == 0 })
+    and (if 0.0 <= exact <= edge { (F64(whole) - exact).abs() <= 0.501 })
+    and (if exact > edge { F64(whole) == edge })
+}
+
 pub fn Spot.nearest_to(x: F64, y: F64) -> Spot {
+  claim is_rounded(result.x, x, 1080.0) and is_rounded(result.y, y, 600.0)
+
   Spot { x: x.round().to_int_clamped(0, width), y: y.round().to_int_clamped(0, height) }
 }
 
