@@ -9,12 +9,25 @@ import ./traffic
 // A car only joins if it can pull far enough into the picture to show the note on its roof.
 const label_margin = 18.0
 
-pub type Arrivals { pub district: District = :everywhere, dice: random.Rng, next_id: Int = 0 }
+pub type Arrivals {
+  pub district: District = :everywhere,
+  dice: random.Rng,
+  pub readonly last_id: Int = 0,
+}
+
+// Whether the cars are listed in the order that they arrived, each with an id of its own.
+pub spec fn are_in_order(cars: [Car], last_id: Int) -> Bool {
+  every later, car in cars {
+    car.id <= last_id and every earlier in 0..later { cars[earlier].id < car.id }
+  }
+}
 
 pub fn Arrivals.new(seed: Int) -> Arrivals { Arrivals { dice: random.new(seed) } }
 
 // The jam that the page opens with. It has every white key, so that the first tune goes well.
 pub fn Arrivals.opening_jam(edit self) -> List<Car> {
+  claim are_in_order(result, @last_id)
+
   loop {
     var cars = List<Car>()
     for lane in Road.avenue.lanes() + Road.street.lanes() {
@@ -33,12 +46,21 @@ fn has_every_white_key(cars: [Car]) -> Bool {
 pub fn Arrivals.admit(edit self, edit cars: List<Car>, road: Road) {
   claim cars.size >= old cars.size and every at, car in old cars { identical(cars[at], car) }
 
+  // The new ones take the next ids in turn.
+  claim @last_id == old @last_id + cars.size - old cars.size
+  claim every at in old cars.size..cars.size { cars[at].id == @last_id - (cars.size - 1 - at) }
+
   for lane in road.lanes() {
     if @next_car(cars, lane) is some(car) { cars.push(car) }
   }
 }
 
 fn Arrivals.next_car(edit self, cars: [Car], lane: Lane) -> Car? {
+  claim match result {
+    some(car) => @last_id == old @last_id + 1 and car.id == @last_id
+    none => @last_id == old @last_id
+  }
+
   room = try traffic.room_in(cars, lane)
   if not fits(:sedan, room) { return none }
 
@@ -46,8 +68,8 @@ fn Arrivals.next_car(edit self, cars: [Car], lane: Lane) -> Car? {
   kinds = Kind.all.filter(kind => kind.lowest <= note <= kind.highest and fits(kind, room))
   kind = @dice.choice(kinds) else panic("a sedan can have any note")
   goal = traffic.resting_place(lane.road, room, kind.length)
-  @next_id += 1
-  Car { id: @next_id, kind, note, wear: @dice.float(), lane, nose: 1.0, goal }
+  @last_id += 1
+  Car { id: @last_id, kind, note, wear: @dice.float(), lane, nose: 1.0, goal }
 }
 
 fn fits(kind: Kind, room: F64) -> Bool { kind.length / 2.0 + label_margin <= room }

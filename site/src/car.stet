@@ -31,6 +31,12 @@ pub data Car {
   is_leaving: Bool = false,
 }
 
+// Whether these are one car at two times. They agree in all that never changes.
+pub spec fn is_same_car(was: Car, car: Car) -> Bool {
+  (car.id, car.kind, car.note, car.lane) == (was.id, was.kind, was.note, was.lane)
+    and identical(car.wear, was.wear)
+}
+
 pub fn Car.is_rested(self) -> Bool { @driver is :rested }
 
 pub fn Car.is_honking(self) -> Bool { @driver is :honking(_, _) }

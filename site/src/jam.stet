@@ -1,7 +1,7 @@
 // The whole intersection. Only the methods here can change its cars, so the rules that they keep
 // hold whatever the page does.
-import ./arrivals { Arrivals }
-import ./car { Car }
+import ./arrivals { Arrivals, are_in_order }
+import ./car { Car, is_same_car }
 import ./casting
 import ./districts { District }
 import ./driver { Hand, Press, Step }
@@ -20,6 +20,14 @@ pub type Jam {
   pub readonly lights: Lights = :red(red_time),
   arrivals: Arrivals,
 }
+  // No two cars share an id, and the one that came first is listed first.
+  claim are_in_order(@cars, @arrivals.last_id)
+  // An id always means the same car. It isn't used again, even once that car has gone.
+  claim every pub method {
+    @arrivals.last_id >= old @arrivals.last_id and every car in @cars {
+      car.id > old @arrivals.last_id or any was in old @cars { is_same_car(was, car) }
+    }
+  }
 
 pub fn Jam.new(seed: Int) -> Jam {
   var arrivals = Arrivals(seed)
