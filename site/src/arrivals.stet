@@ -2,6 +2,7 @@
 import random
 import ./car { Car, Kind }
 import ./districts { District }
+import ./forecast
 import ./notes { Note }
 import ./roads { Lane, Road }
 import ./traffic
@@ -27,6 +28,7 @@ pub fn Arrivals.new(seed: Int) -> Arrivals { Arrivals { dice: random.new(seed) }
 // The jam that the page opens with. It has every white key, so that the first tune goes well.
 pub fn Arrivals.opening_jam(edit self) -> List<Car> {
   claim are_in_order(result, @last_id)
+  claim every car in result { not car.is_leaving }
 
   loop {
     var cars = List<Car>()
@@ -50,6 +52,10 @@ pub fn Arrivals.admit(edit self, edit cars: List<Car>, road: Road) {
   claim @last_id == old @last_id + cars.size - old cars.size
   claim every at in old cars.size..cars.size { cars[at].id == @last_id - (cars.size - 1 - at) }
 
+  // None is marked, and the other road's forecast still holds.
+  claim every at in old cars.size..cars.size { not cars[at].is_leaving }
+  claim if forecast.is_whole(old cars, road.other()) { forecast.is_whole(cars, road.other()) }
+
   for lane in road.lanes() {
     if @next_car(cars, lane) is some(car) { cars.push(car) }
   }
@@ -57,7 +63,10 @@ pub fn Arrivals.admit(edit self, edit cars: List<Car>, road: Road) {
 
 fn Arrivals.next_car(edit self, cars: [Car], lane: Lane) -> Car? {
   claim match result {
-    some(car) => @last_id == old @last_id + 1 and car.id == @last_id
+    some(car) => @last_id == old @last_id + 1
+      and car.id == @last_id
+      and car.lane == lane
+      and not car.is_leaving
     none => @last_id == old @last_id
   }
 

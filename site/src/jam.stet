@@ -5,6 +5,7 @@ import ./car { Car, is_same_car }
 import ./casting
 import ./districts { District }
 import ./driver { Hand, Press, Step }
+import ./forecast
 import ./roads { Road, Spot }
 import ./traffic
 
@@ -23,9 +24,46 @@ pub type Jam {
   // No two cars share an id, and the one that came first is listed first.
   claim are_in_order(@cars, @arrivals.last_id)
   // An id always means the same car. It isn't used again, even once that car has gone.
-  claim every pub method {
+  claim every method {
     @arrivals.last_id >= old @arrivals.last_id and every car in @cars {
       car.id > old @arrivals.last_id or any was in old @cars { is_same_car(was, car) }
+    }
+  }
+  // A car only goes if it was marked, its road has the green, and it isn't honking.
+  claim every method {
+    every was in old @cars {
+      (was.is_leaving
+          and old @lights is :green
+          and was.lane.road == old @turn
+          and was.driver is not :honking(_, _))
+        or any car in @cars { car.id == was.id }
+    }
+  }
+  // The forecast is of the next green, or else of what this one has yet to take.
+  claim match @lights {
+    :red(_) => forecast.is_whole(@cars, @turn)
+    :green => forecast.is_only_of(@cars, @turn) or forecast.is_whole(@cars, @turn.other())
+  }
+  // It never changes under the player. Until its last car has gone, no car joins it or drops out.
+  claim every method {
+    if any car in @cars { forecast.is_marked(old @cars, car.id) } {
+      every car in @cars { car.is_leaving == forecast.is_marked(old @cars, car.id) }
+    }
+  }
+  // Once it's a road's turn, it's too late to mark any more of its cars.
+  claim every method {
+    every car in @cars {
+      if car.is_leaving and car.lane.road == old @turn { forecast.is_marked(old @cars, car.id) }
+    }
+  }
+  // The turn passes just as a green ends, and by then that green has taken all of its cars.
+  claim every method {
+    if old @lights is :green and @lights is :red(_) {
+      @turn != old @turn and every car in @cars {
+        if car.lane.road == old @turn { not forecast.is_marked(old @cars, car.id) }
+      }
+    } else {
+      @turn == old @turn
     }
   }
 
@@ -72,7 +110,8 @@ pub fn Jam.release(edit self, hand: Hand) {
 
 // Gives the next road its green. A green can't be cut short, or cars would be left in the crossing.
 pub fn Jam.change_lights(edit self) {
-  claim traffic.differ_only_in_plans(old @cars, @cars)
+  claim traffic.differ_only_in_goals(old @cars, @cars)
+  claim @lights is :green
 
   if @lights is :green { return }
   @lights = :green
@@ -80,7 +119,7 @@ pub fn Jam.change_lights(edit self) {
 }
 
 pub fn Jam.run_timer(edit self, step: Step) {
-  claim traffic.differ_only_in_plans(old @cars, @cars)
+  claim traffic.differ_only_in_goals(old @cars, @cars)
 
   :red(left) = @lights else return
   if left > step { @lights = :red(left - step) } else { @change_lights() }
@@ -104,14 +143,32 @@ pub fn Jam.advance(edit self, step: Step) {
       or any kept in @cars { kept.id == car.id and kept.note == car.note }
   }
 
+  // The same time passes for every driver.
+  claim every car in old @cars {
+    every kept in @cars {
+      if kept.id == car.id { kept.driver == car.driver.after(step) }
+    }
+  }
+
   if @lights is :green { @let_traffic_through(step) }
   @cars = @cars.map(car => Car { ..car, driver: car.driver.after(step) })
 }
 
 // A green lasts until all of its leavers have gone, so the strip's forecast always comes true.
 fn Jam.let_traffic_through(edit self, step: Step) {
+  proved require @lights is :green
+
+  claim every was in old @cars {
+    every car in @cars {
+      if car.id == was.id {
+        car.driver == was.driver and (identical(car.nose, was.nose) or not was.is_honking())
+      }
+    }
+  }
+
   traffic.drive(edit @cars, @turn, step)
   @arrivals.admit(edit @cars, @turn)
+  if @are_leavers_moving() { return }
 
   // The forecast moves on to the next green without waiting for the other cars to pull up.
   if not @cars.any(car => car.is_leaving) { traffic.mark_leavers(edit @cars, @turn.other()) }

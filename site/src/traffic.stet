@@ -2,6 +2,7 @@
 // arrived, so those of one lane go from its front to its back.
 import ./car { Car }
 import ./driver { Step }
+import ./forecast
 import ./roads { Lane, Road }
 
 pub const gap = 7.0
@@ -21,14 +22,25 @@ pub fn drive(edit cars: List<Car>, road: Road, step: Step) {
     }
   }
 
-  // Only a car that was marked as leaving can go.
+  // Only a car that was marked as leaving can go, and only from this road.
   claim every car in old cars {
-    car.is_leaving or any kept in cars { kept.id == car.id and kept.note == car.note }
+    (car.is_leaving and car.lane.road == road)
+      or any kept in cars { kept.id == car.id and kept.note == car.note }
   }
+
+  // Those that stay change only their place and speed.
+  claim every kept in cars {
+    any car in old cars {
+      identical(kept, Car { ..car, nose: kept.nose, speed: kept.speed })
+    }
+  }
+
+  // The other road's forecast still holds.
+  claim if forecast.is_whole(old cars, road.other()) { forecast.is_whole(cars, road.other()) }
 
   seconds = F64(step) / 1000.0
   moved = cars.map(car => if car.lane.road == road { rolled(car, cars, seconds) } else { car })
-  cars = moved.filter(car => not has_left(car))
+  cars = moved.filter(car => car.lane.road != road or not has_left(car))
 }
 
 fn has_left(car: Car) -> Bool {
@@ -54,12 +66,40 @@ fn clear_until(car: Car, cars: [Car]) -> F64 {
 
 // Marks the cars that the road's next green takes away, which are those at the front of each lane.
 pub fn mark_leavers(edit cars: List<Car>, road: Road) {
+  proved require every later, car in cars {
+    not car.is_leaving and every earlier in 0..later { cars[earlier].id < car.id }
+  }
+
+  claim forecast.is_whole(cars, road)
+  claim cars.size == old cars.size and every at, car in old cars {
+    identical(cars[at], Car { ..car, is_leaving: cars[at].is_leaving })
+  }
+
   var marked = [0; roads.lanes_per_road]
-  for edit car in cars {
+  for at, edit car in cars {
+    invariant every done in 0..at {
+      cars[done].is_leaving
+        == (cars[done].lane.road == road and not forecast.has_two_ahead(old cars, (old cars)[done]))
+    }
+
+    invariant every number in 0..roads.lanes_per_road {
+      is_count_up_to_two(marked[number], (old cars)[..at], Lane { road, number })
+    }
+
     if car.lane.road != road or marked[car.lane.number] == leavers_per_lane { continue }
     car.is_leaving = true
     marked[car.lane.number] += 1
   }
+}
+
+// Whether `count` is the number of cars in the lane, where 2 stands for two or more.
+spec fn is_count_up_to_two(count: Int, cars: [Car], lane: Lane) -> Bool {
+  has_one = any car in cars { car.lane == lane }
+  has_two = any second in cars {
+    second.lane == lane and any first in cars { forecast.is_ahead(first, second) }
+  }
+
+  count == if has_two { 2 } else if has_one { 1 } else { 0 }
 }
 
 // At a green light, the leavers head out of the picture and the rest close up behind them.
@@ -95,9 +135,8 @@ pub fn room_in(cars: [Car], lane: Lane) -> F64? {
 
 pub fn is_settled(cars: [Car]) -> Bool { cars.all(car => car.nose >= car.goal) }
 
-// The same cars are in the same places with the same drivers, though they may be bound elsewhere.
-pub spec fn differ_only_in_plans(before: [Car], after: [Car]) -> Bool {
-  after.size == before.size and every at, car in after {
-    identical(car, Car { ..before[at], goal: car.goal, is_leaving: car.is_leaving })
-  }
+// The same cars are in the same places with the same drivers and marks, but may be bound elsewhere.
+pub spec fn differ_only_in_goals(before: [Car], after: [Car]) -> Bool {
+  after.size == before.size
+    and every at, car in after { identical(car, Car { ..before[at], goal: car.goal }) }
 }
