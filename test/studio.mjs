@@ -1,0 +1,140 @@
+// Plays the built page in Chromium, and records what would have reached the loudspeakers.
+import { launch, serve } from "./chromium.mjs"
+import { Sound, sampleRate } from "./sound.mjs"
+
+// This runs in the page, before the page's own script. It gives the page an audio context that
+// renders to memory, and runs the frames by that context's clock. So a recording is the same
+// however busy the machine is.
+function installTape(sampleRate, seconds) {
+  const context = new OfflineAudioContext(2, seconds * sampleRate, sampleRate)
+  const roll = context.resume.bind(context)
+  const frameSeconds = 1024 / sampleRate
+  let rendering, frames = 0, wantFrame = [], state = "suspended"
+
+  // As on a phone, there's no sound until the page asks for it.
+  Object.defineProperty(context, "state", { get: () => state })
+  context.resume = async () => { state = "running" }
+  window.AudioContext = function () { return context }
+  window.requestAnimationFrame = callback => wantFrame.push(callback)
+
+  // Every run gets the same jam.
+  let seed = 1
+  crypto.getRandomValues = array => {
+    const bytes = new Uint8Array(array.buffer, array.byteOffset, array.byteLength)
+    for (const at of bytes.keys()) bytes[at] = seed = (seed * 48271) % 2147483647
+    return array
+  }
+
+  window.tape = {
+    async runUntil(time) {
+      while (context.currentTime < time) {
+        const paused = context.suspend(++frames * frameSeconds)
+        if (rendering) roll()
+        else rendering = context.startRendering()
+        await paused
+        for (const callback of wantFrame.splice(0)) callback(context.currentTime * 1000)
+        await scheduler.postTask(() => {})
+      }
+
+      return context.currentTime
+    },
+
+    async finish() {
+      roll()
+      const buffer = await rendering
+      return [0, 1].map(channel => {
+        const samples = buffer.getChannelData(channel)
+        if (state !== "running") samples.fill(0)
+        return new Uint8Array(samples.buffer).toBase64()
+      })
+    },
+  }
+}
+
+export async function openStudio(site) {
+  const [url, browser] = await Promise.all([serve(site), launch()])
+
+  // Opens the page with this many seconds of tape.
+  async function record(seconds) {
+    const { targetId } = await browser.send("Target.createTarget", { url: "about:blank" })
+    const { sessionId } = await browser.send("Target.attachToTarget", { targetId, flatten: true })
+    const page = new Page((method, params) => browser.send(method, params, sessionId))
+    await page.load(url, seconds)
+    return page
+  }
+
+  return { record, close: browser.close }
+}
+
+const callOf = (code, args) => `(${code})(...${JSON.stringify(args)})`
+
+class Page {
+  // How far the tape has run, in seconds.
+  now = 0
+
+  constructor(send) { this.send = send }
+
+  async load(url, seconds) {
+    const screen = { width: 1280, height: 800, deviceScaleFactor: 1, mobile: false }
+    await this.send("Emulation.setDeviceMetricsOverride", screen)
+    await this.send("Page.enable")
+    const source = callOf(installTape, [sampleRate, seconds])
+    await this.send("Page.addScriptToEvaluateOnNewDocument", { source })
+    await this.send("Page.navigate", { url })
+    await this.run(async () => {
+      while (!document.querySelector(".car")) await new Promise(go => setTimeout(go, 10))
+
+      // With the lights off their timer, the cars stay where a test found them.
+      document.querySelector("[role=switch]").click()
+    })
+
+    await this.wait(0.3)
+  }
+
+  // Calls a function in the page.
+  async run(code, ...args) {
+    const call = { expression: callOf(code, args), awaitPromise: true, returnByValue: true }
+    const { result, exceptionDetails } = await this.send("Runtime.evaluate", call)
+    if (exceptionDetails) throw new Error(result.description)
+    return result.value
+  }
+
+  async wait(seconds) {
+    this.now = await this.run(time => tape.runUntil(time), this.now + seconds)
+  }
+
+  keyDown(key) { return this.#key("keyDown", key) }
+  keyUp(key) { return this.#key("keyUp", key) }
+
+  #key(type, key) {
+    const code = /\d/.test(key) ? `Digit${key}` : `Key${key.toUpperCase()}`
+    return this.send("Input.dispatchKeyEvent", { type, key, code })
+  }
+
+  async movePigeon(x, y) {
+    const point = await this.run((x, y) => {
+      const toWindow = document.querySelector("#traffic").getScreenCTM()
+      return new DOMPoint(x, y).matrixTransform(toWindow).toJSON()
+    }, x, y)
+
+    const click = { x: point.x, y: point.y, button: "left", clickCount: 1 }
+    await this.send("Input.dispatchMouseEvent", { type: "mousePressed", ...click })
+    await this.send("Input.dispatchMouseEvent", { type: "mouseReleased", ...click })
+  }
+
+  // The cars in the picture. To narrow them down, pass a class, as in ".honking".
+  cars(only = "") {
+    return this.run(only => [...document.querySelectorAll(`.car${only}`)].map(car => {
+      const { e: x, f: y } = car.transform.baseVal[0].matrix
+      return { id: car.id, note: car.querySelector(".roundel").textContent, x, y }
+    }), only)
+  }
+
+  // Runs the tape to its end, with no more frames, and closes the page.
+  async finish() {
+    const channels = await this.run(() => tape.finish())
+    await this.send("Page.close")
+    const decode = text => new Float32Array(new Uint8Array(Buffer.from(text, "base64")).buffer)
+    return new Sound(...channels.map(decode))
+  }
+}
