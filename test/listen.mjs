@@ -76,3 +76,84 @@ test("a horn is heard on its own side of the pigeon, and is quieter from further
   expectWithin(fromWest.balance, 10, Infinity, "the balance from the west")
   expectWithin(far.level / overhead.level, 0.5, 0.85, "the share that's heard from up the street")
 })
+
+// The buildings echo for a second.
+function expectEndAt(sound, time) {
+  const before = sound.between(time - 0.1, time).level
+  expectWithin(before, 0.05, 1, "the level just before the end")
+  const echo = sound.between(time + 0.08, time + 0.15).level
+  expectWithin(echo / before, 0, 0.15, "the share that's left just after the end")
+  expectSilence(sound.between(time + 1.2))
+}
+
+test("a horn starts with its key and stops when that's let go, each time", async () => {
+  const page = await studio.record(6)
+  const holds = []
+  for (const seconds of [0.4, 1]) {
+    const start = page.now
+    await page.keyDown("y")
+    await page.wait(seconds)
+    holds.push({ start, end: page.now, cars: await page.cars(".honking") })
+    await page.keyUp("y")
+    await page.wait(1.5)
+  }
+
+  const sound = await page.finish()
+  assert.deepEqual(holds[0].cars, holds[1].cars)
+  for (const [at, { start, end }] of holds.entries()) {
+    expectSilence(sound.between(start - 0.2, start))
+
+    // The page's first honk swells more slowly, since a new limiter takes a moment to open.
+    const risen = start + (at === 0 ? 0.06 : 0.02)
+    expectWithin(sound.between(risen, risen + 0.03).level, 0.05, 1, "the level at the start")
+    expectEndAt(sound.between(0, end + 1.4), end)
+  }
+})
+
+test("the quickest tap is heard for 0.13 seconds, and a held key for 4", async () => {
+  const page = await studio.record(8)
+  const tapped = page.now
+  await page.keyDown("y")
+  await page.keyUp("y")
+  await page.wait(1.5)
+  const held = page.now
+  await page.keyDown("y")
+  await page.wait(4.2)
+
+  const sound = await page.finish()
+  expectEndAt(sound.between(0, held), tapped + 0.13)
+  expectEndAt(sound, held + 4)
+})
+
+test("letting go of one key of a chord stops just its horn", async () => {
+  for (const [released, kept] of [["C4", "D4"], ["D4", "C4"]]) {
+    const page = await studio.record(2)
+    for (const note of ["C4", "D4"]) await page.keyDown(keyFor(note))
+    await page.wait(0.3)
+    await page.keyUp(keyFor(released))
+    await page.wait(0.6)
+    expectNote((await page.finish()).between(page.now - 0.25, page.now), kept)
+  }
+})
+
+test("a horn doesn't stick if the page hangs", async () => {
+  const page = await studio.record(7)
+  await page.keyDown("y")
+  expectEndAt(await page.finish(), page.now + 4.5)
+})
+
+test("half volume is a quarter of the level, and none silences even a held horn", async () => {
+  const page = await studio.record(4)
+  await page.setVolume(100)
+  const full = await honk(page, "y")
+  await page.setVolume(50)
+  const half = await honk(page, "y")
+  await page.keyDown("y")
+  await page.wait(0.3)
+  await page.setVolume(0)
+
+  const sound = await page.finish()
+  const share = sound.between(...half.steady).level / sound.between(...full.steady).level
+  expectWithin(share, 0.24, 0.26, "the share that's heard at half volume")
+  expectSilence(sound.between(page.now + 0.01))
+})

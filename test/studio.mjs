@@ -122,6 +122,14 @@ class Page {
     await this.send("Input.dispatchMouseEvent", { type: "mouseReleased", ...click })
   }
 
+  setVolume(percent) {
+    return this.run(percent => {
+      const slider = document.querySelector("[aria-label=Volume]")
+      slider.value = percent
+      slider.dispatchEvent(new Event("input", { bubbles: true }))
+    }, percent)
+  }
+
   // The cars in the picture. To narrow them down, pass a class, as in ".honking".
   cars(only = "") {
     return this.run(only => [...document.querySelectorAll(`.car${only}`)].map(car => {
