@@ -157,3 +157,13 @@ test("half volume is a quarter of the level, and none silences even a held horn"
   expectWithin(share, 0.24, 0.26, "the share that's heard at half volume")
   expectSilence(sound.between(page.now + 0.01))
 })
+
+test("even the biggest chord doesn't clip at full volume", async () => {
+  const page = await studio.record(4)
+  await page.setVolume(100)
+  await page.movePigeon(420, 300)
+  await page.wait(0.3)
+  for (const key of [...keys, ...keys]) await page.keyDown(key)
+  assert((await page.cars(".honking")).length > 30)
+  expectWithin((await page.finish()).peak, 0.5, 1, "the peak")
+})

@@ -41,11 +41,12 @@ action resume(context: AudioContext) {
 }
 
 // The horns are heard directly and as an echo off the buildings. A limiter keeps chords from
-// clipping.
+// clipping. It lets the peaks of the biggest overshoot a little, so it's followed by some headroom.
 fn new_mixer(context: AudioContext) -> Mixer {
   (input, volume) = (GainNode(context, gain: 0.2), GainNode(context))
   limiter = DynamicsCompressorNode(context, threshold: -12, knee: 6, ratio: 20, attack: 0.002)
-  input.connect(limiter).connect(volume).connect(context.destination)
+  headroom = GainNode(context, gain: 0.8)
+  input.connect(limiter).connect(headroom).connect(volume).connect(context.destination)
   echo = ConvolverNode(context, buffer: street_echo(context))
   input.connect(echo).connect(GainNode(context, gain: 0.3)).connect(limiter)
   Mixer { context, input, volume }
