@@ -1,6 +1,7 @@
 // A keyboard made of gridlocked cars.
 import ./driver { Press }
 import ./help { Help }
+import ./jam { Jam }
 import ./keyboard { Keyboard }
 import ./signals { LightControls }
 import ./looper { Looper }
@@ -13,6 +14,10 @@ import ./street
 import ./strip { Forecast }
 
 with Speaker = WebAudio {}
+
+// No handler or task goes around `street.press`, to make a car honk or a horn sound by itself.
+claim never uses Jam.press except [street.press]
+claim never uses Speaker.start except [street.press]
 
 task keep_time {
   var last_frame = (await Window.next_frame()).floor()

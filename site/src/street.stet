@@ -6,6 +6,7 @@ import ./horn { Blast }
 import ./jam { Jam }
 import ./roads { Spot }
 import ./sound
+import ./speaker { Speaker }
 import ./tally
 
 pub var gridlock = Jam(Random.below(1_000_000_000))
@@ -21,6 +22,13 @@ pub live honking = @gridlock.cars.filter(car => car.is_honking())
 pub live sounding = @honking.filter_map(car => car.driver.answering())
 
 pub fn press(key: Press) -> Answer {
+  // The jam gets this press just once.
+  claim Jam.press.calls.size == 1
+  claim before Jam.press(_, asked, _) { asked == key }
+
+  // One horn starts if a car takes it, and otherwise none does.
+  claim Speaker.start.calls.size == if Jam.press returned none { 0 } else { 1 }
+
   choice = @gridlock.press(key, @listener)
   if choice is some(at) {
     sound.start(@gridlock.cars[at].id, Blast(@gridlock.cars[at], @listener))
