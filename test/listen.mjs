@@ -14,6 +14,8 @@ const letters = "C C♯ D D♯ E F F♯ G G♯ A A♯ B".split(" ")
 const notes = [3, 4].flatMap(octave => letters.map(letter => letter + octave))
 const keys = [..."zsxdcvgbhnjmq2w3er5t6y7u"]
 const keyFor = note => keys[notes.indexOf(note)]
+const hertzOf = note => 440 * 2 ** ((notes.indexOf(note) - notes.indexOf("A4")) / 12)
+const centsAbove = (sound, note) => 1200 * Math.log2(sound.hertz / hertzOf(note))
 
 function expectWithin(value, low, high, what) {
   assert(low <= value && value <= high, `${what} is ${value}, and should be from ${low} to ${high}`)
@@ -21,15 +23,14 @@ function expectWithin(value, low, high, what) {
 
 // A horn's two reeds are a few cents either side of its note.
 function expectNote(sound, note) {
-  const hertz = 440 * 2 ** ((notes.indexOf(note) - notes.indexOf("A4")) / 12)
   expectWithin(sound.level, 0.05, 1, `${note}'s level`)
-  expectWithin(1200 * Math.log2(sound.hertz / hertz), -10, 10, `${note}'s error in cents`)
+  expectWithin(centsAbove(sound, note), -10, 10, `${note}'s error in cents`)
 }
 
 function expectSilence(sound) { expectWithin(sound.peak, 0, 0.0001, "the peak in a silence") }
 
 // Holds a key for half a second, and lets the echo fade. It returns the car that answered, its cry,
-// and the times between which its horn was steady.
+// when its horn started, and the times between which it was steady.
 async function honk(page, key) {
   const start = page.now
   await page.keyDown(key)
@@ -38,7 +39,7 @@ async function honk(page, key) {
   const cry = await page.run(() => document.querySelector(".cry")?.textContent)
   await page.keyUp(key)
   await page.wait(0.8)
-  return { car, cry, steady: [start + 0.25, start + 0.5] }
+  return { car, cry, start, steady: [start + 0.25, start + 0.5] }
 }
 
 test("each key sounds the note on the roof of the car that answers", async () => {
@@ -75,6 +76,34 @@ test("a horn is heard on its own side of the pigeon, and is quieter from further
   expectWithin(fromEast.balance, -Infinity, -10, "the balance from the east")
   expectWithin(fromWest.balance, 10, Infinity, "the balance from the west")
   expectWithin(far.level / overhead.level, 0.5, 0.85, "the share that's heard from up the street")
+})
+
+test("the kinds of car have tones of their own", async () => {
+  const page = await studio.record(8)
+  const honks = []
+  for (const key of "zdvme") honks.push(await honk(page, key))
+  const sound = await page.finish()
+  assert.deepEqual(honks.map(({ cry }) => cry), ["HONK", "BWAAAMP", "PAAARP", "AWOOGA", "TOOT"])
+
+  // Strengths are compared with that of the note itself.
+  const [sedan, truck, bus, jalopy, bubble] = honks.map(({ car: { note }, start, steady }) => {
+    const held = sound.between(...steady)
+    const share = hertz => held.strengthAt(hertz) / held.strengthAt(hertzOf(note))
+    return {
+      harmonic: number => share(number * hertzOf(note)),
+      rattle: share(hertzOf(note) + 34),
+      earlyCents: centsAbove(sound.between(start + 0.04, start + 0.075), note),
+    }
+  })
+
+  expectWithin(sedan.harmonic(2), 0.1, 2, "a brassy sedan's second harmonic")
+  expectWithin(bus.harmonic(2), 0, 0.02, "a hollow bus's second harmonic")
+  expectWithin(bus.harmonic(7), 0.1, 2, "a hollow bus's seventh harmonic")
+  expectWithin(bubble.harmonic(7), 0, 0.02, "a soft bubble car's seventh harmonic")
+  expectWithin(truck.harmonic(4), 1, 2, "the harmonic at which a truck's bell rings")
+  expectWithin(jalopy.rattle, 0.15, 0.3, "a jalopy's rattle")
+  expectWithin(sedan.rattle, 0, 0.02, "a sedan's rattle")
+  expectWithin(jalopy.earlyCents, -300, -100, "a jalopy's error in cents as it swoops up")
 })
 
 // The buildings echo for a second.

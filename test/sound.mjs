@@ -21,10 +21,25 @@ export class Sound {
   // How many decibels louder the right is than the left.
   get balance() { return 20 * Math.log10(levelOf(this.right) / levelOf(this.left)) }
 
+  get mono() { return this.left.map((x, at) => x + this.right[at]) }
+
+  // How strong one frequency is. The ends are faded, so that its neighbors don't leak in.
+  strengthAt(hertz) {
+    let real = 0, imaginary = 0
+    for (const [at, x] of this.mono.entries()) {
+      const faded = x * Math.sin(Math.PI * at / this.left.length) ** 2
+      const angle = 2 * Math.PI * hertz * at / sampleRate
+      real += faded * Math.cos(angle)
+      imaginary += faded * Math.sin(angle)
+    }
+
+    return Math.hypot(real, imaginary)
+  }
+
   // The pitch, from the shortest lag at which the wave repeats itself (the YIN method). The loudest
   // frequency wouldn't do, since a horn's bell can make an overtone louder than its note.
   get hertz() {
-    const mono = this.left.map((x, at) => x + this.right[at])
+    const mono = this.mono
     const longestLag = sampleRate / 50
     const misfits = Array.from({ length: longestLag }, (_, lag) => {
       let sum = 0
