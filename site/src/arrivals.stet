@@ -23,12 +23,14 @@ pub spec fn are_in_order(cars: [Car], last_id: Int) -> Bool {
   }
 }
 
+spec fn is_fresh(car: Car) -> Bool { car.driver is :rested and not car.is_leaving }
+
 pub fn Arrivals.new(seed: Int) -> Arrivals { Arrivals { dice: random.new(seed) } }
 
 // The jam that the page opens with. It has every white key, so that the first tune goes well.
 pub fn Arrivals.opening_jam(edit self) -> List<Car> {
   claim are_in_order(result, @last_id)
-  claim every car in result { not car.is_leaving }
+  claim every car in result { is_fresh(car) }
 
   loop {
     var cars = List<Car>()
@@ -52,8 +54,8 @@ pub fn Arrivals.admit(edit self, edit cars: List<Car>, road: Road) {
   claim @last_id == old @last_id + cars.size - old cars.size
   claim every at in old cars.size..cars.size { cars[at].id == @last_id - (cars.size - 1 - at) }
 
-  // None is marked, and the other road's forecast still holds.
-  claim every at in old cars.size..cars.size { not cars[at].is_leaving }
+  // They're rested and unmarked, and the other road's forecast still holds.
+  claim every at in old cars.size..cars.size { is_fresh(cars[at]) }
   claim if forecast.is_whole(old cars, road.other()) { forecast.is_whole(cars, road.other()) }
 
   for lane in road.lanes() {
@@ -63,10 +65,8 @@ pub fn Arrivals.admit(edit self, edit cars: List<Car>, road: Road) {
 
 fn Arrivals.next_car(edit self, cars: [Car], lane: Lane) -> Car? {
   claim match result {
-    some(car) => @last_id == old @last_id + 1
-      and car.id == @last_id
-      and car.lane == lane
-      and not car.is_leaving
+    some(car) =>
+      @last_id == old @last_id + 1 and car.id == @last_id and car.lane == lane and is_fresh(car)
     none => @last_id == old @last_id
   }
 

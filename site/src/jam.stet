@@ -143,11 +143,18 @@ pub fn Jam.advance(edit self, step: Step) {
       or any kept in @cars { kept.id == car.id and kept.note == car.note }
   }
 
-  // The same time passes for every driver.
+  // The same time passes for every driver, and a new one arrives rested.
+  claim every car in @cars { car.id <= old @arrivals.last_id or car.driver is :rested }
   claim every car in old @cars {
     every kept in @cars {
       if kept.id == car.id { kept.driver == car.driver.after(step) }
     }
+  }
+
+  // Nobody runs a red light.
+  claim every car in old @cars {
+    (old @lights is :green and car.lane.road == old @turn)
+      or any kept in @cars { kept.id == car.id and identical(kept.nose, car.nose) }
   }
 
   if @lights is :green { @let_traffic_through(step) }
@@ -158,10 +165,13 @@ pub fn Jam.advance(edit self, step: Step) {
 fn Jam.let_traffic_through(edit self, step: Step) {
   proved require @lights is :green
 
+  // No driver changes, and only those who have the green and aren't honking can move.
+  claim every car in @cars { car.id <= old @arrivals.last_id or car.driver is :rested }
   claim every was in old @cars {
+    may_move = was.lane.road == old @turn and not was.is_honking()
     every car in @cars {
       if car.id == was.id {
-        car.driver == was.driver and (identical(car.nose, was.nose) or not was.is_honking())
+        car.driver == was.driver and (may_move or identical(car.nose, was.nose))
       }
     }
   }

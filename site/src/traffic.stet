@@ -15,9 +15,9 @@ const braking = 260.0
 
 // Moves the cars of one road on, and takes away those that have driven out of the picture.
 pub fn drive(edit cars: List<Car>, road: Road, step: Step) {
-  // A honking car stays, just as it was.
+  // A car that's honking, or on the other road, stays just as it was.
   claim every car in old cars {
-    if car.is_honking() {
+    if car.is_honking() or car.lane.road != road {
       any kept in cars { identical(kept, car) }
     }
   }
