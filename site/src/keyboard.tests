@@ -6,6 +6,12 @@ with test_tabs
 expect note_for("KeyZ") == 0 and note_for("KeyM") == 11 and note_for("Digit2") == 13
 expect note_for("KeyU") == 23 and note_for("KeyA") is none
 
+test "each black key is on the row above its white neighbors" {
+  codes = "KeyS KeyD KeyG KeyH KeyJ Digit2 Digit3 Digit5 Digit6 Digit7".split(' ').list()
+  expect codes.filter_map(note_for).map(notes.name).join(" ")
+    == "C♯3 D♯3 F♯3 G♯3 A♯3 C♯4 D♯4 F♯4 G♯4 A♯4"
+}
+
 test "each white computer key honks its own note, for as long as it's held" {
   set_time_limit(3m)
   tab = open_tab("/")
@@ -113,6 +119,17 @@ test "the browser's shortcuts don't honk, and leaving the page lets go of the ke
   tab.press("ctrl+c")
   expect honking(tab) == []
   tab.key_down("c")
+  tab.hide()
+  tab.show()
+  wait(200ms)
+  expect honking(tab) == []
+}
+
+test "leaving the page lets go of the mouse too" {
+  tab = open_tab("/")
+  tab.hover("B3")
+  tab.pointer_down()
+  expect honking(tab) == ["B3"]
   tab.hide()
   tab.show()
   wait(200ms)
