@@ -44,6 +44,7 @@ fn nearest_rested(cars: [Car], note: Note, listener: Spot) -> Int? {
 
   var nearest: Int? = none, least = 0
   for at, car in cars {
+    // `nearest` is the right answer for the cars so far.
     invariant is_nearest(cars[..at], note, listener, nearest)
     invariant if nearest is some(best) { least == squared_line(listener, cars[best].spot()) }
 

@@ -177,6 +177,9 @@ fn Jam.let_traffic_through(edit self, step: Step) {
   }
 
   traffic.drive(edit @cars, @turn, step)
+
+  // Taking cars away keeps the rest in order. Without this step, the proof needs a long search.
+  prove are_in_order(@cars, @arrivals.last_id)
   @arrivals.admit(edit @cars, @turn)
   if @are_leavers_moving() { return }
 
