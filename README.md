@@ -3,7 +3,7 @@
 A keyboard made of gridlocked cars. Each car has one horn note, and the creeping traffic keeps changing which notes you have. The page synthesizes all of its sound. It's written in Stet, whose pages are experimental, and has only been tried in Chromium.
 
     stet run --watch    # serves it at http://127.0.0.1:8080, and needs Node 22.15 or later
-    stet test
+    stet test           # with --scripts, it also listens to the built page
     stet prove
 
 ## Playing it
@@ -21,18 +21,24 @@ A honk lasts from 0.13 to 4 seconds. Its driver is rested again after 0.35 secon
 
 | Rule | Proved | Only tested |
 |-|-|-|
-| A key press goes to at most one car: the nearest rested one with that note, or else with its octave. | A press starts just that car honking, and changes no other. It goes unanswered only if there's no such car. (`Jam.press`) | Working out where a car is and how far away. That a key, click or touch makes one press, of the right note, from the pigeon's place. |
-| A car never leaves in the middle of a honk. | As time passes, a honking car stays, and gets no further along its lane, until its honk has run its length. Pressing keys, letting go of them, changing the lights and choosing a district remove no car. (`Jam`'s methods) | That a honk is ended only by the key or finger that began it. That a horn's sound is started and stopped with its honk. |
-| The strip's counts exactly match the cars present. | Each note's count is the number of cars with that note, and the counts add up to all the cars. Its loss is the number of those that are marked to leave. (`take_stock`) | That the strip and the picture draw those figures and those cars. |
-| The strip shows what the next green takes. | Only a marked car can leave, and only while a light is green. (`Jam.advance`) | That the green takes every car that was marked for it, and then ends. |
+| A key press goes to at most one car: the nearest rested one with that note, or else with its octave. | A press starts just that car honking, and changes no other. It goes unanswered only if there's no such car. Distance is a straight line, and a tie goes to the car that came first. (`Jam.press`) It's measured to the car's middle, in whole units, or to the picture's edge if the middle is beyond that. (`Car.spot`) The page gives each press to the jam once. (`street.press`) | That a key, click or touch makes one press, of the right note, from the pigeon's place. |
+| A honk lasts from 0.13 to 4 seconds, and its driver then has to calm down. | A honk runs its length, which is 4 seconds for a held key. Only the hand that began it can cut it short, and never to under 0.13 seconds. Its driver is rested once a further 0.35 seconds and half that length have passed, and no sooner. (driver.stet) The same time passes for every driver, and new ones arrive rested. (`Jam.advance`) | That the page's frames keep time, and that it tells one key or finger from another. |
+| A car never leaves in the middle of a honk. | Nothing that's done to the jam removes a honking car. As time passes, it gets no further along its lane until its honk has run its length. No two cars share an id, none is used again, and a car keeps its note, kind and lane, so it's the same car that stays. (`Jam` and its methods) | That a car only goes once it's out of the picture. |
+| The strip's counts exactly match the cars present. | Each note's count is the number of cars with that note, and the counts add up to all the cars. Its loss is the number of those that are marked to leave. (`take_stock`) | That the strip and the picture draw those figures and those cars, and that each of the cars is in the picture. |
+| The strip shows what the next green takes. | While the lights are red, the marked cars are just the front two in each lane of the road that goes next. No mark is added or removed until all of those have gone. Only a marked car can leave, on its own road's green, and that green doesn't end until it has taken them all. (`Jam`) No car moves on a red light. (`Jam.advance`) | That the marked cars do drive off, so that the green ends. That the next forecast appears as soon as they have. |
+| Each car has its own pitch and tone, and is heard in stereo. | A press asks the synthesizer for one horn if a car takes it, and otherwise for none. (`street.press`) The compiler checks that nothing else asks for one. (app.stet) | Which horn it asks for, that it's stopped with its honk, and all of the sound itself. |
 
-That cars never collide is only tested, as are the arrivals, the songbook and the loop pedal. The tests check the pitch, side and loudness that the synthesizer is asked for, and run it in Chromium, but none listens to what comes out.
+The proofs are about calls that return, and those of `street.press` also rely on Stet's experimental model of a page. Their time is the game's, which moves a frame at a time, by at most 0.1 seconds. So a honk or a rest can be out by a frame, and below ten frames a second the whole game slows down. The ranges of a note, a lane's number, a spot and a honk's length are in their types, and are checked at run time wherever the compiler hasn't proved them.
+
+That cars never collide is only tested, as are the lights' timer, which cars arrive, the songbook and the loop pedal.
+
+**The sound** is tested by test/listen.mjs. It plays the built page in Chromium, renders the audio to memory, and measures the samples. It checks the pitch of all eight kinds of car and the tones of five, left and right, distance, when a horn starts and stops, the volume, and that a chord of over 30 horns doesn't clip. It uses one fixed jam and no real audio device, and can't tell whether the horns sound good.
 
 ## The code
 
-It's all in site/src. Start with jam.stet, whose methods are the only way that the page can change a car.
+The page is all in site/src. Start with jam.stet, whose methods are the only way that the page can change a car.
 
-- **Rules,** with no vars or views: jam, casting, traffic, arrivals, tally, driver, car, roads, notes, districts, horn, answer, phrase, tunes and pedal.
+- **Rules,** with no vars or views: jam, casting, traffic, forecast, arrivals, tally, driver, car, roads, notes, districts, horn, answer, phrase, tunes and pedal.
 - **State and sound:** street, player, sound and speaker.
 - **Views:** app lays out the page. stage draws the street from scenery, vehicle, bodywork, honk and pigeon. The controls are keyboard, strip, signals, songbook, looper and help.
 
