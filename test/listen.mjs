@@ -129,12 +129,9 @@ test("a horn starts with its key and stops when that's let go, each time", async
 
   const sound = await page.finish()
   assert.deepEqual(holds[0].cars, holds[1].cars)
-  for (const [at, { start, end }] of holds.entries()) {
+  for (const { start, end } of holds) {
     expectSilence(sound.between(start - 0.2, start))
-
-    // The page's first honk swells more slowly, since a new limiter takes a moment to open.
-    const risen = start + (at === 0 ? 0.06 : 0.02)
-    expectWithin(sound.between(risen, risen + 0.03).level, 0.05, 1, "the level at the start")
+    expectWithin(sound.between(start + 0.02, start + 0.05).level, 0.05, 1, "the level at the start")
     expectEndAt(sound.between(0, end + 1.4), end)
   }
 })
