@@ -136,6 +136,25 @@ test("a horn starts with its key and stops when that's let go, each time", async
   }
 })
 
+test("a honk rises in the same way however long the sound has been on", async () => {
+  for (const [key, secondsAwake] of [["z", 0], ["d", 0.02], ["m", 0.06], ["e", 0.15]]) {
+    const page = await studio.record(4)
+    if (secondsAwake > 0) await page.setVolume(75)
+    await page.wait(secondsAwake)
+    const first = await honk(page, key)
+    await page.wait(0.5)
+    const later = await honk(page, key)
+    assert.deepEqual(first.car, later.car)
+
+    const sound = await page.finish()
+    for (const from of [0.01, 0.03, 0.06, 0.1, 0.2]) {
+      const levelOf = ({ start }) => sound.between(start + from, start + from + 0.02).level
+      const what = `the first honk's share of a later one's level, ${from} s in`
+      expectWithin(levelOf(first) / levelOf(later), 0.9, 1.1, what)
+    }
+  }
+})
+
 test("the quickest tap is heard for 0.13 seconds, and a held key for 4", async () => {
   const page = await studio.record(8)
   const tapped = page.now
