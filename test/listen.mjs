@@ -203,12 +203,14 @@ test("half volume is a quarter of the level, and none silences even a held horn"
   expectSilence(sound.between(page.now + 0.01))
 })
 
-test("even the biggest chord doesn't clip at full volume", async () => {
-  const page = await studio.record(4)
-  await page.setVolume(100)
-  await page.movePigeon(420, 300)
-  await page.wait(0.3)
-  for (const key of [...keys, ...keys]) await page.keyDown(key)
-  assert((await page.cars(".honking")).length > 30)
-  expectWithin((await page.finish()).peak, 0.5, 1, "the peak")
+test("even the biggest chord doesn't clip at full volume, be it the first sound or not", async () => {
+  for (const secondsAwake of [0, 0.3]) {
+    const page = await studio.record(4)
+    await page.setVolume(100)
+    await page.movePigeon(420, 300)
+    await page.wait(secondsAwake)
+    for (const key of [...keys, ...keys]) await page.keyDown(key)
+    assert((await page.cars(".honking")).length > 30)
+    expectWithin((await page.finish()).peak, 0.5, 1, "the peak")
+  }
 })

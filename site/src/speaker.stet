@@ -44,12 +44,21 @@ action resume(context: AudioContext) {
 // clipping. It lets the peaks of the biggest overshoot a little, so it's followed by some headroom.
 fn new_mixer(context: AudioContext) -> Mixer {
   (input, volume) = (GainNode(context, gain: 0.2), GainNode(context))
-  limiter = DynamicsCompressorNode(context, threshold: -12, knee: 6, ratio: 20, attack: 0.002)
+  limiter = new_limiter(context)
   headroom = GainNode(context, gain: 0.8)
   input.connect(limiter).connect(headroom).connect(volume).connect(context.destination)
   echo = ConvolverNode(context, buffer: street_echo(context))
   input.connect(echo).connect(GainNode(context, gain: 0.3)).connect(limiter)
   Mixer { context, input, volume }
+}
+
+// A new limiter starts out shut, and takes its release time to open. So that time is short at
+// first, or the first honk would fade in. Any shorter, and a big first chord would clip.
+fn new_limiter(context: AudioContext) -> DynamicsCompressorNode {
+  limiter = DynamicsCompressorNode(context, threshold: -12, knee: 6, ratio: 20, attack: 0.002)
+  limiter.release.set_value_at_time(0.008, context.current_time)
+  limiter.release.set_value_at_time(0.25, context.current_time + 0.04)
+  limiter
 }
 
 // A second of muffled noise that dies away, and is different in each ear.
