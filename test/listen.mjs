@@ -170,6 +170,17 @@ test("the quickest tap is heard for 0.13 seconds, and a held key for 4", async (
   expectEndAt(sound, held + 4)
 })
 
+test("a tap that comes at the end of a slow frame is still heard for 0.13 seconds", async () => {
+  const page = await studio.record(3)
+  await page.stall(0.1)
+  const tapped = page.now
+  await page.keyDown("y")
+  await page.keyUp("y")
+  await page.wait(0.5)
+  const ending = (await page.finish()).between(tapped + 0.11, tapped + 0.13)
+  expectWithin(ending.level, 0.05, 1, "the level just before the end")
+})
+
 test("letting go of one key of a chord stops just its horn", async () => {
   for (const [released, kept] of [["C4", "D4"], ["D4", "C4"]]) {
     const page = await studio.record(2)

@@ -26,12 +26,13 @@ function installTape(sampleRate, seconds) {
   }
 
   window.tape = {
-    async runUntil(time) {
+    async runUntil(time, hasFrames) {
       while (context.currentTime < time) {
         const paused = context.suspend(++frames * frameSeconds)
         if (rendering) roll()
         else rendering = context.startRendering()
         await paused
+        if (!hasFrames) continue
         for (const callback of wantFrame.splice(0)) callback(context.currentTime * 1000)
         await scheduler.postTask(() => {})
       }
@@ -99,8 +100,13 @@ class Page {
     return result.value
   }
 
-  async wait(seconds) {
-    this.now = await this.run(time => tape.runUntil(time), this.now + seconds)
+  wait(seconds) { return this.#runTape(seconds, true) }
+
+  // The sound goes on while the page is too busy to have any frames.
+  stall(seconds) { return this.#runTape(seconds, false) }
+
+  async #runTape(seconds, hasFrames) {
+    this.now = await this.run((...args) => tape.runUntil(...args), this.now + seconds, hasFrames)
   }
 
   keyDown(key) { return this.#key("keyDown", key) }
