@@ -181,6 +181,29 @@ test("a tap that comes at the end of a slow frame is still heard for 0.13 second
   expectWithin(ending.level, 0.05, 1, "the level just before the end")
 })
 
+test("however the frames fall, a tap is a whole toot that ends within a frame of 0.13 s", async () => {
+  const page = await studio.record(24)
+  const taps = []
+  for (const before of [0, 0.02, 0.04, 0.06, 0.08, 0.3]) {
+    for (const after of [0, 0.06]) {
+      await page.stall(before)
+      taps.push({ start: page.now, before, after })
+      await page.keyDown("y")
+      await page.keyUp("y")
+      await page.stall(after)
+      await page.wait(1.5)
+    }
+  }
+
+  const sound = await page.finish()
+  for (const { start, before, after } of taps) {
+    const levelAt = time => sound.between(start + time, start + time + 0.02).level
+    const what = `the level of a tap between stalls of ${before} and ${after} s`
+    for (const time of [0.03, 0.07, 0.11]) expectWithin(levelAt(time), 0.07, 1, `${what}, at ${time}`)
+    expectWithin(levelAt(0.23), 0, 0.02, `${what}, once it's over`)
+  }
+})
+
 test("letting go of one key of a chord stops just its horn", async () => {
   for (const [released, kept] of [["C4", "D4"], ["D4", "C4"]]) {
     const page = await studio.record(2)
