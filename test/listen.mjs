@@ -181,7 +181,7 @@ test("a tap that comes at the end of a slow frame is still heard for 0.13 second
   expectWithin(ending.level, 0.05, 1, "the level just before the end")
 })
 
-test("however the frames fall, a tap is a whole toot that ends within a frame of 0.13 s", async () => {
+test("however the frames fall, a tap is a whole toot, and then stops", async () => {
   const page = await studio.record(24)
   const taps = []
   for (const before of [0, 0.02, 0.04, 0.06, 0.08, 0.3]) {
@@ -199,9 +199,25 @@ test("however the frames fall, a tap is a whole toot that ends within a frame of
   for (const { start, before, after } of taps) {
     const levelAt = time => sound.between(start + time, start + time + 0.02).level
     const what = `the level of a tap between stalls of ${before} and ${after} s`
-    for (const time of [0.03, 0.07, 0.11]) expectWithin(levelAt(time), 0.07, 1, `${what}, at ${time}`)
+    for (const at of [0.03, 0.07, 0.11]) expectWithin(levelAt(at), 0.07, 1, `${what}, at ${at}`)
     expectWithin(levelAt(0.23), 0, 0.02, `${what}, once it's over`)
   }
+})
+
+test("honks that came and went while the sound was locked aren't heard afterward", async () => {
+  const page = await studio.record(3)
+  await page.lockSound()
+  for (const key of "qwert") {
+    await page.keyDown(key)
+    await page.keyUp(key)
+  }
+
+  assert.equal((await page.cars(".honking")).length, 5)
+  await page.unlockSoundAfter(0.3)
+  const { start, steady } = await honk(page, "y")
+  const sound = await page.finish()
+  expectNote(sound.between(start + 0.06, start + 0.13), "A4")
+  expectNote(sound.between(...steady), "A4")
 })
 
 test("letting go of one key of a chord stops just its horn", async () => {
@@ -237,7 +253,7 @@ test("half volume is a quarter of the level, and none silences even a held horn"
   expectSilence(sound.between(page.now + 0.01))
 })
 
-test("even the biggest chord doesn't clip at full volume, be it the first sound or not", async () => {
+test("even the biggest chord doesn't clip at full volume, first sound or not", async () => {
   for (const secondsAwake of [0, 0.3]) {
     const page = await studio.record(4)
     await page.setVolume(100)

@@ -9,11 +9,11 @@ function installTape(sampleRate, seconds) {
   const context = new OfflineAudioContext(2, seconds * sampleRate, sampleRate)
   const roll = context.resume.bind(context)
   const frameSeconds = 1024 / sampleRate
-  let rendering, frames = 0, wantFrame = [], state = "suspended"
+  let rendering, frames = 0, lockedFrames = 0, wantFrame = [], state = "suspended"
 
   // As on a phone, there's no sound until the page asks for it.
   Object.defineProperty(context, "state", { get: () => state })
-  context.resume = async () => { state = "running" }
+  context.resume = async () => { if (!tape.isLocked) state = "running" }
   window.AudioContext = function () { return context }
   window.requestAnimationFrame = callback => wantFrame.push(callback)
 
@@ -25,16 +25,32 @@ function installTape(sampleRate, seconds) {
     return array
   }
 
+  async function runFrame() {
+    const time = context.currentTime + lockedFrames * frameSeconds
+    for (const callback of wantFrame.splice(0)) callback(time * 1000)
+    await scheduler.postTask(() => {})
+  }
+
   window.tape = {
+    isLocked: false,
+
+    // While the sound is locked, its clock stands still and the frames go on.
+    async unlockAfter(seconds) {
+      for (let passed = 0; passed < seconds; passed += frameSeconds) {
+        lockedFrames++
+        await runFrame()
+      }
+
+      tape.isLocked = false
+    },
+
     async runUntil(time, hasFrames) {
       while (context.currentTime < time) {
         const paused = context.suspend(++frames * frameSeconds)
         if (rendering) roll()
         else rendering = context.startRendering()
         await paused
-        if (!hasFrames) continue
-        for (const callback of wantFrame.splice(0)) callback(context.currentTime * 1000)
-        await scheduler.postTask(() => {})
+        if (hasFrames) await runFrame()
       }
 
       return context.currentTime
@@ -108,6 +124,10 @@ class Page {
   async #runTape(seconds, hasFrames) {
     this.now = await this.run((...args) => tape.runUntil(...args), this.now + seconds, hasFrames)
   }
+
+  // A phone refuses to start the sound until the first finger lifts.
+  lockSound() { return this.run(() => { tape.isLocked = true }) }
+  unlockSoundAfter(seconds) { return this.run(seconds => tape.unlockAfter(seconds), seconds) }
 
   keyDown(key) { return this.#key("keyDown", key) }
   keyUp(key) { return this.#key("keyUp", key) }

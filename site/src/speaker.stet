@@ -12,7 +12,7 @@ pub port Speaker {
 }
 
 data Mixer { context: AudioContext, input: GainNode, volume: GainNode }
-data Voice { sources: List<OscillatorNode>, envelope: GainNode }
+data Voice { sources: List<OscillatorNode>, envelope: GainNode, started: F64 }
 
 var mixer: Mixer? = none
 var voices = Map<Int, Voice>()
@@ -110,7 +110,7 @@ fn start_voice(car: Int, blast: Blast) {
     source.stop(now + F64(driver.longest_honk) / 1000.0 + 0.5)
   }
 
-  @voices[car] = Voice { sources, envelope }
+  @voices[car] = Voice { sources, envelope, started: now }
 }
 
 const overdrive: List<F64> = List.filled_by(129, at => (F64(at - 64) / 26.0).tanh())
@@ -135,7 +135,12 @@ table shape_of(wave: Wave) -> OscillatorType {
 
 fn stop_voice(car: Int) {
   voice = @voices.swap_remove(car) else return
-  now = voice.envelope.context.current_time
-  voice.envelope.gain.set_target_at_time(0, now, 0.015)
-  for source in voice.sources { source.stop(now + 0.15) }
+  context = voice.envelope.context
+
+  // The game counts a honk's first frame in full, however late in it the key was pressed, so the
+  // shortest honk is timed here too. Locked sound is owed nothing, or it would all come out later.
+  owed = if context.state == :running { F64(driver.shortest_honk) / 1000.0 } else { 0.0 }
+  end = max(context.current_time, voice.started + owed)
+  voice.envelope.gain.set_target_at_time(0, end, 0.015)
+  for source in voice.sources { source.stop(end + 0.15) }
 }
