@@ -39,6 +39,19 @@ pub type Jam {
         or any car in @cars { car.id == was.id }
     }
   }
+  // Nothing moves a honking car. Only time and a hand that lets go can change its honk.
+  claim every method {
+    every was in old @cars {
+      was.driver is not :honking(_, _)
+        or any car in @cars { car.id == was.id and identical(car.nose, was.nose) }
+    }
+  }
+  claim every method except [release, advance] {
+    every was in old @cars {
+      was.driver is not :honking(_, _)
+        or any car in @cars { car.id == was.id and car.driver == was.driver }
+    }
+  }
   // The forecast is of the next green, or else of what this one has yet to take.
   claim match @lights {
     :red(_) => forecast.is_whole(@cars, @turn)
