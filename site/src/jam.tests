@@ -28,11 +28,29 @@ fn expect_orderly(jam: Jam) {
   }
 }
 
+// In its longest step a car covers 12.5 units, so one that goes was within that of being out of
+// sight. Those that stay never go backward, and keep their order in the lane.
+fn expect_smooth(before: [Car], after: [Car]) {
+  for was in before {
+    car = after.first_where(car => car.id == was.id) else {
+      expect was.tail() + 12.5 >= (if was.lane.road == :avenue { 1080.0 } else { 600.0 })
+      continue
+    }
+
+    expect was.nose <= car.nose <= was.nose + 12.51
+    expect after.all(
+      other => other.lane != car.lane or (other.id < car.id) == (other.nose > car.nose)
+    )
+  }
+}
+
 fn finish_green(edit jam: Jam) {
   for _ in 0..200 {
     if jam.lights is not :green { return }
+    before = copy jam.cars
     jam.advance(100)
     expect_orderly(jam)
+    expect_smooth(before, jam.cars)
   }
 
   panic("the green has lasted twenty seconds")
