@@ -68,3 +68,32 @@ test "with a tune, a loop and the player all at once, just the honking cars are 
 
   expect Speaker.start.calls.size > 40
 }
+
+test "nothing else that the player does disturbs a held note, or one of the loop's" {
+  tab = open_tab("/")
+  tab.set_frame_rate(10)
+  tab.press("p")
+  tab.key_down("t")
+  wait(3s)
+  tab.key_up("t")
+  wait(2s)
+  if each(false, true) { tab.press("l") }
+  tab.press("p")
+  tab.key_down("y")
+  wait(200ms)
+  held = drawn_cars(tab, only: ".honking")
+  expect held.map(car => car.note).sorted() == ["A4", "G4"]
+
+  tab.press("z")
+  tab.click("E4")
+  tab.press("l")
+  tab.click("Change them on a timer")
+  tab.type("New cars come from", "The park (pentatonic)")
+  tab.type("Tune", "Ode to Joy")
+  tab.click("Teach me")
+  tab.type("Volume", "50")
+  tab.press_in(css(".stage"), "left")
+  wait(2s)
+  expect drawn_cars(tab, only: ".honking") == held
+  expect Speaker.start.calls.size - Speaker.stop.calls.size == 2
+}
