@@ -6,6 +6,16 @@ A keyboard made of gridlocked cars. Each car has one horn note, and the creeping
     stet test           # with --scripts, it also listens to the built page
     stet prove
 
+## Questions for the owner
+
+SPEC.md doesn't settle these.
+
+- **Should a loop be harder to lose?** The press that follows "Loop it" clears it for good. So does a double click, a reload, or a press that comes just after the 20 seconds have closed it. It could be kept until the next recording begins, and saved.
+- **Should a car count before its note is in sight?** It's on the strip, and can answer a key, from when its bumper enters the picture until its tail leaves. A honk can hold it there with only a sliver showing. It could count only while its roof's label shows.
+- **Should a held note follow the pigeon?** Its side and loudness are fixed as it starts. They could change as the pigeon moves.
+- **Should a honk be heard again when a hidden page comes back?** Hiding pauses the game and stops its horns, so a car that was playing for the loop or the songbook finishes that note in silence. The sound could pause too.
+- **Should it fit a phone that's held sideways?** There the street fills the window, and the keys are below it, so the two can't be seen together. They could go side by side, each much smaller.
+
 ## Playing it
 
 - **Play** two octaves by mouse or touch, or with the rows from Z to M and from Q to U. The black keys are on the rows above those.
@@ -21,18 +31,18 @@ A honk lasts from 0.13 to 4 seconds. Its driver is rested again after 0.35 secon
 
 | Rule | Proved | Only tested |
 |-|-|-|
-| A key press goes to at most one car: the nearest rested one with that note, or else with its octave. | A press starts just that car honking, and changes no other. It goes unanswered only if there's no such car. Distance is a straight line, and a tie goes to the car that came first. (`Jam.press`) It's measured to the car's middle, in whole units, or to the picture's edge if the middle is beyond that. (`Car.spot`) The page gives each press to the jam once. (`street.press`) | That a key, click or touch makes one press, of the right note, from the pigeon's place. |
-| A honk lasts from 0.13 to 4 seconds, and its driver then has to calm down. | A honk runs its length, which is 4 seconds for a held key. Only the hand that began it can cut it short, and never to under 0.13 seconds. Its driver is rested once a further 0.35 seconds and half that length have passed, and no sooner. (driver.stet) The same time passes for every driver, and new ones arrive rested. (`Jam.advance`) | That the page's frames keep time, and that it tells one key or finger from another. |
-| A car never leaves in the middle of a honk. | Nothing that's done to the jam removes a honking car. As time passes, it gets no further along its lane until its honk has run its length. No two cars share an id, none is used again, and a car keeps its note, kind and lane, so it's the same car that stays. (`Jam` and its methods) | That a car only goes once it's out of the picture. |
+| A key press goes to at most one car: the nearest rested one with that note, or else with its octave. | A press starts just that car honking, and changes no other. It goes unanswered only if there's no such car. Distance is a straight line, and a tie goes to the car that came first. (`Jam.press`) It's measured to the car's middle, in whole units, or to the picture's edge if the middle is beyond that. (`Car.spot`) A press that reaches the street is given to the jam once. (`street.press`) | That a key, click or touch makes one press, of the right note, from the pigeon's place. |
+| A honk lasts from 0.13 to 4 seconds, and its driver then has to calm down. | A honk runs its length, which is 4 seconds for a held key. Only the hand that began it can cut it short, and never to under 0.13 seconds. Its driver is rested once a further 0.35 seconds and half that length have passed, and no sooner. (driver.stet) The same time passes for every driver, and new ones arrive rested. (`Jam.advance`) | That the page's frames keep time, that it tells one key or finger from another, and that it lets go of no hand but the one that lifted. |
+| A car never leaves in the middle of a honk. | No method of the jam removes or moves a honking car, and only time or a release changes its honk. No two cars share an id, none is used again, and a car keeps its note, kind and lane, so it's the same car that stays. (`Jam` and its methods) | That a car only goes once it's out of the picture, and that no control swaps the jam for another. |
 | The strip's counts exactly match the cars present. | Each note's count is the number of cars with that note, and the counts add up to all the cars. Its loss is the number of those that are marked to leave. (`take_stock`) | That the strip and the picture draw those figures and those cars, and that each of the cars is in the picture. |
-| The strip shows what the next green takes. | While the lights are red, the marked cars are just the front two in each lane of the road that goes next. No mark is added or removed until all of those have gone. Only a marked car can leave, on its own road's green, and that green doesn't end until it has taken them all. (`Jam`) No car moves on a red light. (`Jam.advance`) | That the marked cars do drive off, so that the green ends. That the next forecast appears as soon as they have. |
+| The strip shows what the next green takes. | While the lights are red, the marked cars are just the two that came first in each lane of the road that goes next. No mark is added or removed until all of those have gone. Only a marked car can leave, on its own road's green, and that green doesn't end until it has taken them all. (`Jam`) No car moves on a red light. (`Jam.advance`) | That nobody overtakes, so that those two are at the front. That the marked cars do drive off, so that the green ends. That the next forecast appears as soon as they have. |
 | Each car has its own pitch and tone, and is heard in stereo. | A press asks the synthesizer for one horn if a car takes it, and otherwise for none. (`street.press`) The compiler checks that nothing else asks for one. (app.stet) | Which horn it asks for, that it's stopped with its honk, and all of the sound itself. |
 
-The proofs are about calls that return, and those of `street.press` also rely on Stet's experimental model of a page. Their time is the game's, which moves a frame at a time, by at most 0.1 seconds. So a honk or a rest can be out by a frame, and below ten frames a second the whole game slows down. The ranges of a note, a lane's number, a spot and a honk's length are in their types, and are checked at run time wherever the compiler hasn't proved them.
+The proofs are about calls that return, and those of `street.press` also rely on Stet's experimental model of a page. Their time is the game's, which moves a frame at a time, by at most 0.1 seconds. So a honk or a rest can be out by a frame, and below ten frames a second the whole game slows down. The sound has a clock of its own, by which a horn lasts at least 0.13 seconds and at most 4.5, so the shortest can outlast its car's honk by up to a frame. The ranges of a note, a lane's number, a spot and a honk's length are in their types, and are checked at run time wherever the compiler hasn't proved them.
 
 That cars never collide is only tested, as are the lights' timer, which cars arrive, the songbook and the loop pedal.
 
-**The sound** is tested by test/listen.mjs. It plays the built page in Chromium, renders the audio to memory, and measures the samples. It checks the pitch of all eight kinds of car and the tones of five, left and right, distance, when a horn starts and stops, the volume, and that a chord of over 30 horns doesn't clip. It uses one fixed jam and no real audio device, and can't tell whether the horns sound good.
+**The sound** is tested by test/listen.mjs. It plays the built page in Chromium, renders the audio to memory, and measures the samples. It checks the pitch of all eight kinds of car and the tones of five, left and right, distance, when a horn starts and stops, even if it's the first or the frames are uneven, the volume, and that a chord of over 30 horns doesn't clip. It uses one fixed jam and no real audio device, and can't tell whether the horns sound good.
 
 ## The code
 

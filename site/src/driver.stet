@@ -106,8 +106,9 @@ spec fn driver_after(press: Press, events: [Event]) -> Driver {
   }
 }
 
-// However the frames fall, and whichever keys are let go, no horn is clipped or stuck, and no
-// driver is ready again at once or sulks for good. The last figure allows for one long frame.
+// However the frames fall, and whichever keys are let go, no honk is clipped or stuck in the game's
+// time, and no driver is ready again at once or sulks for good. The last figure allows for one long
+// frame.
 pub proof fn every_honk_runs_its_course(press: Press, events: [Event]) {
   claim if time_in(events) < 130 { driver_after(press, events) is :honking(_, _) }
   claim if time_in(events) >= 4000 { driver_after(press, events) is not :honking(_, _) }

@@ -7,6 +7,7 @@ pub spec fn is_marked(cars: [Car], id: Int) -> Bool {
   any car in cars { car.id == id and car.is_leaving }
 }
 
+// This goes by who came first. That nobody overtakes is only tested.
 pub spec fn is_ahead(front: Car, back: Car) -> Bool {
   front.lane == back.lane and front.id < back.id
 }
