@@ -6,16 +6,6 @@ A keyboard made of gridlocked cars. Each car has one horn note, and the creeping
     stet test           # with --scripts, it also listens to the built page
     stet prove
 
-## Questions for the owner
-
-SPEC.md doesn't settle these.
-
-- **Should a loop be harder to lose?** The press that follows "Loop it" clears it for good. So does a double click, a reload, or a press that comes just after the 20 seconds have closed it. It could be kept until the next recording begins, and saved.
-- **Should a car count before its note is in sight?** It's on the strip, and can answer a key, from when its bumper enters the picture until its tail leaves. A honk can hold it there with only a sliver showing. It could count only while its roof's label shows.
-- **Should a held note follow the pigeon?** Its side and loudness are fixed as it starts. They could change as the pigeon moves.
-- **Should a honk be heard again when a hidden page comes back?** Hiding pauses the game and stops its horns, so a car that was playing for the loop or the songbook finishes that note in silence. The sound could pause too.
-- **Should it fit a phone that's held sideways?** There the street fills the window, and the keys are below it, so the two can't be seen together. They could go side by side, each much smaller.
-
 ## Playing it
 
 - **Play** two octaves by mouse or touch, or with the rows from Z to M and from Q to U. The black keys are on the rows above those.
@@ -23,9 +13,27 @@ SPEC.md doesn't settle these.
 - **Change the lights** with L, or leave them on their timer. The roads take turns, and a green lets the front two cars out of each lane. Choose where the new cars come from, and the jam drifts into that district's scale.
 - **The strip** above the keys counts the cars that have each note, and marks in green those that the next green takes. While those cars are driving off, it shows the ones that haven't yet gone.
 - **The songbook** has the jam attempt a tune, or teaches it to you a key at a time.
-- **The loop pedal,** P, records a riff of up to 20 seconds. Each time round, it's played by whoever is in the jam by then.
+- **The loop pedal,** P, records a riff of up to 20 seconds. Each time round, it's played by whoever is in the jam by then. Once there's a loop, P stops it and starts it, and Shift+P records a new one.
 
-A honk lasts from 0.13 to 4 seconds. Its driver is rested again after 0.35 seconds, plus half the honk's length. A car is present while any of it is in the picture. Of two cars that are equally near, the one that came first answers. Nothing is saved, so a reload brings a new jam.
+### Cars and honks
+
+- A honk lasts from 0.13 to 4 seconds. Its driver is rested again after 0.35 seconds, plus half the honk's length.
+- A car counts, and can answer, while any of it is in the picture. Of two cars that are equally near, the one that came first answers.
+- A honk's side and loudness are fixed as it starts.
+- Hiding the page stops its horns, and they don't sound again when it returns.
+- **No bubble hides a car's note or another bubble.** A honk's speech bubble takes the nearest free place beside the roads, inside the picture, and points to its car. It stays put while the honk lasts. If there's no room as the honk starts, it has only its rings.
+
+### The loop
+
+- **Nothing on the page loses a loop, except closing a new one,** by a press or at 20 seconds. Until then "Cancel" brings the old loop back, stopped. P also cancels before the first note. Shift+P does nothing while the pedal is armed or recording.
+- **A stopped loop presses no key,** though the honks that have begun run their length. It's still drawn, and always starts again from its beginning.
+- The last loop that was closed, in any tab, survives a reload. **It comes back stopped, and never starts by itself.** The jam is new. A tab that's already open keeps its own loop.
+- If what was saved is damaged, or is no loop that the pedal could have made, the page starts with no loop.
+- If the browser won't save, the pedal still works, and says that the loop won't survive a reload. A reload then brings back the last loop that it did save, if any.
+
+### A phone held sideways
+
+The whole street, the strip's counts and losses, all 24 keys and "Change the lights" show together, with white keys at least 36 pixels wide. The title and the other controls are a scroll down, and nothing scrolls sideways. Turning the phone keeps the jam and the loop.
 
 ## The rules, and how they're checked
 
