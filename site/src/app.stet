@@ -43,6 +43,7 @@ fn key_down(event: KeyEvent) {
   match note {
     some(played) => player.press(Press { note: played, hand: :key(played) })
     none if event.code == "KeyL" => street.change_lights()
+    none if event.shift => looper.arm()
     none => looper.stomp()
   }
 }

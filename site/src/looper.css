@@ -1,3 +1,9 @@
+/* Two buttons share one row, so that the panel doesn't grow and move the others. */
+.buttons { display: flex; flex-wrap: wrap; gap: 6px }
+.buttons button { flex: auto }
+.buttons button:not(:only-child) { gap: 4px; padding-inline: 4px; font-size: 0.78rem }
+.buttons button:not(:only-child) kbd { padding-inline: 3px }
+
 .recording { border-color: var(--stop); background: #ff546833 }
 .recording::before { content: ""; width: 10px; height: 10px; border-radius: 50%; background: var(--stop) }
 

@@ -5,9 +5,11 @@ import ./pedal { Pedal }
 import ./phrase { Phrase }
 import ./street
 
-var state = Pedal.empty
+var state = Pedal(none)
 
 pub fn stomp() { @state.stomp() }
+
+pub fn arm() { @state.arm() }
 
 pub fn hear_press(press: Press) { @state.press(press) }
 
@@ -18,32 +20,59 @@ pub fn advance(step: Step) {
   for press in due { _ = street.press(press) }
 }
 
-live label = match @state {
-  :empty => "Record a loop"
+live label = match @state.mode {
+  :stopped if @state.kept is none => "Record a loop"
+  :stopped => "Play the loop"
+  :playing(_) => "Stop the loop"
   :armed => "Cancel"
   :recording(_) => "Loop it"
-  :looping(_) => "Clear the loop"
 }
 
 pub view Looper() {
   <section class="panel">
     <h2>"Loop pedal"</h2>
-    <button
-      class.recording={@state is :armed | :recording(_)}
-      aria-keyshortcuts="P"
-      on.click={stomp()}
-    >
-      {@label} <kbd aria-hidden="true">"P"</kbd>
-    </button>
-    match @state {
-      :empty => <p class="hint">
-        "Loop a riff, and hear the traffic rearrange it while you play on top."
-      </p>
+    <div class="buttons">
+      <button
+        id="pedal"
+        class.recording={@state.is_busy()}
+        aria-keyshortcuts="P"
+        on.click={stomp()}
+      >
+        {@label} <kbd aria-hidden="true">"P"</kbd>
+      </button>
+      // Each of these goes once it's pressed, so it hands the focus to the button that stays.
+      if @state.mode is :recording(_) {
+        <button
+          on.click={
+            @state.cancel()
+            Window.focus("pedal")
+          }
+        >
+          "Cancel"
+        </button>
+      } else if @state.kept is not none and not @state.is_busy() {
+        <button
+          aria-keyshortcuts="Shift+P"
+          on.click={
+            arm()
+            Window.focus("pedal")
+          }
+        >
+          "Record a new loop" <kbd aria-hidden="true">"⇧P"</kbd>
+        </button>
+      }
+    </div>
+    match @state.mode {
+      :stopped => if @state.kept is some(kept) {
+        <PianoRoll riff={kept.from_the_top()}/>
+      } else {
+        <p class="hint">"Loop a riff, and hear the traffic rearrange it while you play on top."</p>
+      }
+      :playing(riff) => <PianoRoll riff={riff}/>
       :armed => <p class="hint">
         "Recording starts with your first note, and lasts up to {pedal.longest_loop / 1000} seconds."
       </p>
-      :recording(tape) => <PianoRoll riff={tape.so_far()}/>
-      :looping(riff) => <PianoRoll riff={riff}/>
+      :recording(tape) => <PianoRoll riff={tape.so_far().from_the_top()}/>
     }
   </section>
 }

@@ -1,10 +1,47 @@
-import test_tabs { css, open_tab, wait }
+import test_tabs { BrowserTab, css, open_tab, wait }
 import ./reading { Eavesdropper, honking }
 import ./speaker { Speaker }
 
 with test_tabs, Speaker = Eavesdropper {}
 
-test "a riff is drawn, and goes round until it's cleared" {
+fn open_page() -> BrowserTab {
+  tab = open_tab("/")
+  tab.set_frame_rate(20)
+  tab
+}
+
+// Records C4, and G4 a second later, and closes the loop a second after that.
+fn record_two_notes(tab: BrowserTab) {
+  tab.press("p")
+  for key in ["q", "t"] {
+    tab.press(key)
+    wait(1s)
+  }
+
+  tab.press("p")
+}
+
+fn expect_stopped(tab: BrowserTab, drawn: Str) {
+  heard = Speaker.start.calls.size
+  wait(5s)
+  expect Speaker.start.calls.size == heard
+  expect tab.is_visible("Play the loop") and tab.name_of(css(".roll")) == drawn
+}
+
+// Presses P, and expects the first of these notes at once, and each of the rest a second later.
+fn expect_to_play(tab: BrowserTab, names: [Str]) {
+  heard = Speaker.start.calls.size
+  tab.press("p")
+  for at, name in names {
+    wait(100ms)
+    expect honking(tab) == [name]
+    wait(850ms)
+    expect Speaker.start.calls.size == heard + at + 1
+    wait(50ms)
+  }
+}
+
+test "a riff is drawn, and goes round until it's stopped" {
   tab = open_tab("/")
   tab.set_frame_rate(20)
   tab.click("Record a loop")
@@ -26,10 +63,10 @@ test "a riff is drawn, and goes round until it's cleared" {
 
   tab.press("z")
   expect tab.name_of(css(".roll")) == "A loop of 2 notes"
-  tab.click("Clear the loop")
+  tab.click("Stop the loop")
   heard = Speaker.start.calls.size
   wait(3s)
-  expect Speaker.start.calls.size == heard and tab.is_visible("Record a loop")
+  expect Speaker.start.calls.size == heard and tab.is_visible("Play the loop")
 }
 
 test "the pedal doesn't record the songbook, and holding its key stomps only once" {
@@ -41,4 +78,84 @@ test "the pedal doesn't record the songbook, and holding its key stomps only onc
   wait(1s)
   tab.click("Cancel")
   expect tab.is_visible("Record a loop")
+}
+
+test "a second press stops the loop that it has just closed, and a third plays it from the top" {
+  tab = open_page()
+  record_two_notes(tab)
+  wait(100ms)
+  tab.press("p")
+  expect_stopped(tab, "A loop of 2 notes")
+  expect_to_play(tab, ["C4", "G4", "C4"])
+}
+
+test "a press just after the twenty seconds only stops the loop" {
+  set_time_limit(2m)
+  tab = open_page()
+  tab.press("p")
+  tab.press("q")
+  wait(20200ms)
+  tab.press("p")
+  expect_stopped(tab, "A loop of 1 note")
+  expect_to_play(tab, ["C4"])
+}
+
+test "a honk that has begun runs its length when the loop is stopped" {
+  tab = open_page()
+  tab.press("p")
+  tab.key_down("t")
+  wait(3s)
+  tab.key_up("t")
+  wait(2s)
+  tab.press("p")
+  wait(1s)
+  tab.press(each("p", "shift+p"))
+  wait(1900ms)
+  expect honking(tab) == ["G4"] and Speaker.stop.calls.size == 1
+  wait(200ms)
+  expect honking(tab) == []
+  wait(5s)
+  expect Speaker.start.calls.size == 2
+}
+
+test "canceling a new loop brings the old one back, stopped" {
+  tab = open_page()
+  record_two_notes(tab)
+  wait(500ms)
+  tab.press("shift+p")
+  match each("by P", "before a note", "after a note") {
+    "by P" => tab.press("p")
+    "before a note" => tab.click("Cancel")
+    else => {
+      tab.press("e")
+      tab.press("shift+p")
+      expect tab.name_of(css(".roll")) == "A loop of 1 note" and tab.is_visible("Loop it")
+      tab.click("Cancel")
+    }
+  }
+
+  expect_stopped(tab, "A loop of 2 notes")
+  expect_to_play(tab, ["C4", "G4", "C4"])
+}
+
+test "canceling the first loop brings back the empty pedal" {
+  tab = open_page()
+  tab.press(each("p", "shift+p"))
+  tab.press("e")
+  tab.click("Cancel")
+  expect tab.is_focused("Record a loop") and tab.count(css(".roll")) == 0
+  expect not tab.is_visible("Record a new loop")
+}
+
+test "a new loop replaces the old one when it closes" {
+  tab = open_page()
+  record_two_notes(tab)
+  tab.click("Record a new loop")
+  expect tab.is_focused("Cancel")
+  tab.press("e")
+  wait(1s)
+  tab.click("Loop it")
+  tab.click("Stop the loop")
+  expect_stopped(tab, "A loop of 1 note")
+  expect_to_play(tab, ["E4", "E4", "E4"])
 }

@@ -2,6 +2,7 @@
 // in the jam by then. Times are in milliseconds.
 import ./driver { Hand, Press, Step }
 import ./phrase { Cue, Phrase }
+import ./riff { Riff }
 
 const shortest_loop = 500
 pub const longest_loop = 20_000
@@ -9,28 +10,50 @@ pub const longest_loop = 20_000
 // For each hand that's still down, `held` has the position of its cue.
 pub data Recording { cues: List<Cue> = [], held: Map<Hand, Int> = Map(), elapsed: Int = 0 }
 
-pub type Pedal = empty | armed | recording(Recording) | looping(Phrase)
+pub type Mode = stopped | playing(Phrase) | armed | recording(Recording)
 
-// One button does it all, as on a guitarist's pedal.
+pub type Pedal {
+  // The last loop that was closed. It's still here while the next is being recorded.
+  pub readonly kept: Riff?,
+  pub readonly mode: Mode = :stopped,
+}
+
+pub fn Pedal.new(take kept: Riff?) -> Pedal { Pedal { kept } }
+
+pub fn Pedal.is_busy(self) -> Bool { @mode is :armed | :recording(_) }
+
+// The main button does the next thing, as on a guitarist's pedal.
 pub fn Pedal.stomp(edit self) {
-  self = match self {
-    :empty => :armed
-    :recording(tape) => :looping(tape.so_far())
-    :armed | :looping(_) => :empty
+  match @mode {
+    :stopped => @mode = if @kept is some(kept) { :playing(kept.from_the_top()) } else { :armed }
+    :playing(_) | :armed => @mode = :stopped
+    :recording(tape) => {
+      closed = tape.so_far()
+      @mode = :playing(closed.from_the_top())
+      @kept = closed
+    }
   }
+}
+
+pub fn Pedal.arm(edit self) {
+  if not @is_busy() { @mode = :armed }
+}
+
+pub fn Pedal.cancel(edit self) {
+  if @is_busy() { @mode = :stopped }
 }
 
 // Recording starts with the first note, so that the loop has no gap before it.
 pub fn Pedal.press(edit self, press: Press) {
-  if self is :armed { self = :recording(Recording {}) }
-  if edit self is :recording(tape) {
+  if @mode is :armed { @mode = :recording(Recording {}) }
+  if edit @mode is :recording(tape) {
     tape.held[press.hand] = tape.cues.size
     tape.cues.push(Cue { at: tape.elapsed, note: press.note, length: press.length })
   }
 }
 
 pub fn Pedal.release(edit self, hand: Hand) {
-  if edit self is :recording(tape) { tape.let_go(hand) }
+  if edit @mode is :recording(tape) { tape.let_go(hand) }
 }
 
 fn Recording.let_go(edit self, hand: Hand) {
@@ -41,16 +64,16 @@ fn Recording.let_go(edit self, hand: Hand) {
 
 // The loop that this would make if it ended now. It's a millisecond longer than the time that has
 // passed, so that it takes in a note that was played this very instant.
-pub fn Recording.so_far(self) -> Phrase {
+pub fn Recording.so_far(self) -> Riff {
   var finished = copy self
   for hand, _ in @held { finished.let_go(hand) }
-  Phrase { cues: finished.cues, length: max(@elapsed + 1, shortest_loop) }
+  Riff { cues: finished.cues, length: max(@elapsed + 1, shortest_loop) }
 }
 
 // Returns the loop's presses that fall due.
 pub fn Pedal.advance(edit self, step: Step) -> List<Press> {
-  if edit self is :looping(playing) { return playing.play_round(step) }
-  if edit self is :recording(tape) { tape.elapsed += step }
-  if self is :recording(tape) and tape.elapsed >= longest_loop { @stomp() }
+  if edit @mode is :playing(playing) { return playing.play_round(step) }
+  if edit @mode is :recording(tape) { tape.elapsed += step }
+  if @mode is :recording(tape) and tape.elapsed >= longest_loop { @stomp() }
   []
 }

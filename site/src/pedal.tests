@@ -1,3 +1,11 @@
+import ./notes { Note }
+
+fn armed() -> Pedal {
+  var pedal = Pedal(none)
+  pedal.stomp()
+  pedal
+}
+
 fn run(edit pedal: Pedal, steps: Int, step: Step) -> List<Press> {
   var due = List<Press>()
   for _ in 0..steps { due.append(pedal.advance(step)) }
@@ -5,7 +13,7 @@ fn run(edit pedal: Pedal, steps: Int, step: Step) -> List<Press> {
 }
 
 test "a loop keeps each note's time and length, and doesn't drift" {
-  var pedal = Pedal.armed
+  var pedal = armed()
   _ = run(edit pedal, 30, 100)
   pedal.press(Press { note: 0, hand: :key(0) })
   _ = run(edit pedal, 3, 100)
@@ -14,21 +22,21 @@ test "a loop keeps each note's time and length, and doesn't drift" {
   _ = run(edit pedal, 7, 100)
   pedal.stomp()
   cues: List<Cue> = [Cue { at: 0, note: 0, length: 300 }, Cue { at: 300, note: 7, length: 700 }]
-  expect pedal == :looping(Phrase { cues, length: 1001 })
+  expect pedal.mode == :playing(Phrase { cues, length: 1001 })
 
   // In 1001 steps of 97 milliseconds, the loop goes round exactly 97 times.
   expect run(edit pedal, 1001, 97).size == 2 * 97
 }
 
 test "a loop that's closed at once isn't a buzz" {
-  var pedal = Pedal.armed
+  var pedal = armed()
   pedal.press(Press { note: 0 })
   pedal.stomp()
   expect run(edit pedal, 20, 100).size == 4
 }
 
 test "a recording that's forgotten closes itself after twenty seconds" {
-  var pedal = Pedal.armed
+  var pedal = armed()
   pedal.press(Press { note: 0, length: 300 })
   expect run(edit pedal, 200, 100) == []
   expect pedal.advance(1) == [Press { note: 0, length: 300 }]
