@@ -1,13 +1,35 @@
 // The loop pedal's state and its panel.
+import json
 import ./driver { Hand, Press, Step }
 import ./notes
 import ./pedal { Pedal }
 import ./phrase { Phrase }
+import ./riff { Riff, longest_loop }
+import ./sound
 import ./street
 
-var state = Pedal(none)
+const storage_key = "loop"
 
-pub fn stomp() { @state.stomp() }
+// What's saved is read just this once, so a loop that's closed in another tab changes nothing here.
+var state = Pedal(load())
+var is_unsaved = false
+
+fn load() -> Riff? { json.try_decode<Riff>(try Storage.get(:local, storage_key)) }
+
+// Only closing a loop saves it, or an older loop in this tab could replace another tab's newer one.
+fn save_if_closed(was_recording: Bool) {
+  if was_recording and @state.mode is :playing(_) and @state.kept is some(closed) {
+    @is_unsaved = not Storage.set(:local, storage_key, json.encode(closed))
+  }
+}
+
+pub fn stomp() {
+  // After a reload, this may be the first press, and a frame isn't allowed to start the sound.
+  sound.wake()
+  was_recording = @state.mode is :recording(_)
+  @state.stomp()
+  save_if_closed(was_recording)
+}
 
 pub fn arm() { @state.arm() }
 
@@ -16,7 +38,9 @@ pub fn hear_press(press: Press) { @state.press(press) }
 pub fn hear_release(hand: Hand) { @state.release(hand) }
 
 pub fn advance(step: Step) {
+  was_recording = @state.mode is :recording(_)
   due = @state.advance(step)
+  save_if_closed(was_recording)
   for press in due { _ = street.press(press) }
 }
 
@@ -68,11 +92,16 @@ pub view Looper() {
       } else {
         <p class="hint">"Loop a riff, and hear the traffic rearrange it while you play on top."</p>
       }
-      :playing(riff) => <PianoRoll riff={riff}/>
+      :playing(playing) => <PianoRoll riff={playing}/>
       :armed => <p class="hint">
-        "Recording starts with your first note, and lasts up to {pedal.longest_loop / 1000} seconds."
+        "Recording starts with your first note, and lasts up to {longest_loop / 1000} seconds."
       </p>
       :recording(tape) => <PianoRoll riff={tape.so_far().from_the_top()}/>
+    }
+    if @is_unsaved {
+      <p class="unsaved" role="alert">
+        "This browser won't save, so the loop won't survive a reload."
+      </p>
     }
   </section>
 }

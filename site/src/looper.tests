@@ -4,10 +4,20 @@ import ./speaker { Speaker }
 
 with test_tabs, Speaker = Eavesdropper {}
 
+const warning = "This browser won't save, so the loop won't survive a reload."
+
 fn open_page() -> BrowserTab {
   tab = open_tab("/")
   tab.set_frame_rate(20)
   tab
+}
+
+// A page stops its horns as it unloads, and by then it can't reach the fake speaker. Hiding it
+// first stops them while it can.
+fn reload(tab: BrowserTab) {
+  tab.hide()
+  tab.reload()
+  tab.show()
 }
 
 // Records C4, and G4 a second later, and closes the loop a second after that.
@@ -158,4 +168,110 @@ test "a new loop replaces the old one when it closes" {
   tab.click("Stop the loop")
   expect_stopped(tab, "A loop of 1 note")
   expect_to_play(tab, ["E4", "E4", "E4"])
+}
+
+test "a reload in the middle of a new recording brings back the last loop that was closed" {
+  set_time_limit(2m)
+  tab = open_page()
+  record_two_notes(tab)
+  tab.press("shift+p")
+  tab.press("e")
+  reload(tab)
+  expect_stopped(tab, "A loop of 2 notes")
+  expect_to_play(tab, ["C4", "G4", "C4"])
+
+  tab.click("Record a new loop")
+  tab.press("e")
+  wait(1s)
+  tab.press("p")
+  reload(tab)
+  expect_stopped(tab, "A loop of 1 note")
+  expect_to_play(tab, ["E4", "E4", "E4"])
+  expect not tab.is_visible(warning)
+}
+
+test "a loop that closes itself is saved, with each note's time and length" {
+  set_time_limit(2m)
+  tab = open_page()
+  tab.press("p")
+  tab.key_down("q")
+  wait(700ms)
+  tab.key_up("q")
+  wait(18s)
+  tab.key_down("t")
+  wait(1500ms)
+  reload(tab)
+  expect tab.attribute(css(".roll"), "viewBox") == "0 0 20001 30"
+  for (note, at, length) in [(".pitch-0", "0", "700"), (".pitch-7", "18700", "1300")] {
+    expect tab.attribute(css(".roll {note}"), "x") == at
+    expect tab.attribute(css(".roll {note}"), "width") == length
+  }
+}
+
+test "the press that plays a saved loop also wakes the sound" {
+  tab = open_page()
+  record_two_notes(tab)
+  reload(tab)
+  woken = Speaker.wake.calls.size
+  tab.press("p")
+  expect Speaker.wake.calls.size == woken + 1
+}
+
+test "a damaged save is no loop, and a new one can be recorded" {
+  tab = open_page()
+  record_two_notes(tab)
+  saved = tab.stored(:local, "loop") else panic("nothing was saved")
+  damaged = each(
+    "nonsense",
+    "",
+    "null",
+    saved[..saved.size - 1],
+    saved.replace(`"length":2001`, `"length":0`),
+    saved.replace(`"note":19`, `"note":24`),
+  )
+
+  tab.store(:local, "loop", damaged)
+  reload(tab)
+  expect tab.is_visible("Record a loop") and tab.count(css(".roll")) == 0
+  record_two_notes(tab)
+  reload(tab)
+  expect tab.name_of(css(".roll")) == "A loop of 2 notes"
+}
+
+test "a browser that won't save still loops, and the pedal says so until a save works" {
+  tab = open_page()
+  tab.set_storage_full(true)
+  record_two_notes(tab)
+  wait(100ms)
+  tab.press("p")
+  expect_stopped(tab, "A loop of 2 notes")
+  expect_to_play(tab, ["C4", "G4", "C4"])
+  expect tab.is_visible(warning)
+
+  tab.set_storage_full(false)
+  for key in ["shift+p", "e", "p"] { tab.press(key) }
+  expect not tab.is_visible(warning)
+}
+
+test "tabs keep their own loops, and a reload brings the last that any of them closed" {
+  set_time_limit(2m)
+  (playing, recording, closing) = (open_page(), open_page(), open_page())
+  record_two_notes(playing)
+  for key in ["p", "z", "x", "c"] { recording.press(key) }
+  wait(500ms)
+  for key in ["p", "e", "p"] { closing.press(key) }
+  wait(600ms)
+  expect honking(playing) == ["G4"] and playing.name_of(css(".roll")) == "A loop of 2 notes"
+  expect recording.is_visible("Loop it") and recording.name_of(css(".roll")) == "A loop of 3 notes"
+
+  // Stopping, playing and canceling save nothing.
+  for key in ["p", "p", "shift+p", "q"] { playing.press(key) }
+  playing.click("Cancel")
+  expect playing.name_of(css(".roll")) == "A loop of 2 notes"
+  reload(playing)
+  expect playing.name_of(css(".roll")) == "A loop of 1 note"
+
+  recording.press("p")
+  reload(closing)
+  expect closing.name_of(css(".roll")) == "A loop of 3 notes"
 }

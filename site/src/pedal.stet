@@ -2,10 +2,7 @@
 // in the jam by then. Times are in milliseconds.
 import ./driver { Hand, Press, Step }
 import ./phrase { Cue, Phrase }
-import ./riff { Riff }
-
-const shortest_loop = 500
-pub const longest_loop = 20_000
+import ./riff { Riff, longest_loop, shortest_loop }
 
 // For each hand that's still down, `held` has the position of its cue.
 pub data Recording { cues: List<Cue> = [], held: Map<Hand, Int> = Map(), elapsed: Int = 0 }

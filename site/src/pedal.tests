@@ -1,3 +1,4 @@
+import json
 import ./notes { Note }
 
 fn armed() -> Pedal {
@@ -40,4 +41,42 @@ test "a recording that's forgotten closes itself after twenty seconds" {
   pedal.press(Press { note: 0, length: 300 })
   expect run(edit pedal, 200, 100) == []
   expect pedal.advance(1) == [Press { note: 0, length: 300 }]
+}
+
+// With so few hands, one often presses again without having let go.
+type Finger = Int where 0 <= it <= 2
+type Frames = Int where 1 <= it <= 250
+
+type Move =
+  | stomp
+  | arm
+  | cancel
+  | press(Finger, Note, driver.HonkLength)
+  | release(Finger)
+  | wait(Frames, Step)
+
+test "however the pedal is used, its loop reads back from what's saved" (moves: List<Move>) {
+  var pedal = armed()
+  for move in moves {
+    match move {
+      :stomp => pedal.stomp()
+      :arm => pedal.arm()
+      :cancel => pedal.cancel()
+      :press(finger, note, length) => pedal.press(Press { note, hand: :pointer(finger), length })
+      :release(finger) => pedal.release(:pointer(finger))
+      :wait(frames, step) => _ = run(edit pedal, frames, step)
+    }
+
+    if pedal.kept is some(kept) { expect json.try_decode<Riff>(json.encode(kept)) == kept }
+  }
+}
+
+test "a note in the last millisecond is kept, though the frame that closes the loop is slow" {
+  var pedal = armed()
+  pedal.press(Press { note: 0, length: 300 })
+  _ = run(edit pedal, 199, 100) + pedal.advance(99)
+  pedal.press(Press { note: 7, hand: :key(7) })
+  _ = pedal.advance(100)
+  expect pedal.kept?.length == 20_100
+  expect run(edit pedal, 201, 100).map(press => press.note) == [0, 7]
 }
