@@ -33,3 +33,23 @@ footer { display: grid; grid-template-columns: 1fr auto; align-items: center }
   .instrument { display: contents }
   .instrument > :global(.stage) { position: sticky; z-index: 2; top: 0; margin: 0 -10px; border-radius: 0 }
 }
+
+/* A phone that's held sideways. The keys take the whole width, and the street takes the height that
+   they leave. The other sheets fill the areas beside it, under this same query. */
+@media (orientation: landscape) and (max-width: 1000px) and (max-height: 500px) {
+  main {
+    position: relative;
+    grid-template:
+      "street forecast" 1fr
+      "street status" 24px
+      "street change" 48px
+      "keys keys" auto
+      "title title" auto
+      "controls controls" auto / min((100dvh - 154px) * 1.8, 66%) minmax(0, 1fr);
+    gap: 5px 10px;
+    padding: 6px;
+  }
+  header { padding: 10px 6px }
+  .instrument, .dashboard { display: contents }
+  .instrument > :global(.stage) { grid-area: street; align-self: start; border-radius: 0 }
+}

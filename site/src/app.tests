@@ -1,5 +1,5 @@
-import test_tabs { css, open_tab, wait }
-import ./reading { drawn_cars, honking }
+import test_tabs { BoundingBox, css, open_blank_tab, open_tab, wait }
+import ./reading { drawn_cars, honking, position }
 
 with test_tabs
 
@@ -32,6 +32,64 @@ test "the street and all the keys fit in the window" {
   expect not tab.overflows_horizontally(css("html"))
   last_key = tab.bounding_box("B4")
   expect tab.bounding_box(css(".stage")).y >= 0.0 and last_key.y + last_key.height <= F64(height)
+}
+
+fn is_on_screen(box: BoundingBox, width: Int, height: Int) -> Bool {
+  box.x >= 0.0
+    and box.y >= 0.0
+    and box.x + box.width <= F64(width)
+    and box.y + box.height <= F64(height)
+}
+
+test "a phone that's held sideways shows the street, the strip, the keys and the lights' button" {
+  set_time_limit(3m)
+  tab = open_blank_tab()
+  tab.add_touch_screen()
+
+  // The last is what a browser's bars leave of a small phone.
+  (width, height) = each((844, 390), (667, 375), (568, 280))
+  tab.resize(width, height)
+  tab.visit("/")
+  expect not tab.overflows_horizontally(css("html"))
+
+  stage = tab.bounding_box(css("#traffic"))
+  lights = tab.bounding_box("Change the lights")
+  (counts, keys) = (tab.bounding_boxes(css(".count")), tab.bounding_boxes(css(".key")))
+  expect counts.size == 24 and keys.size == 24
+  expect tab.bounding_boxes(css(".key:not(.black)")).all(key => key.width >= 36.0)
+  expect is_on_screen(stage, width, height) and is_on_screen(lights, width, height)
+  expect not stage.overlaps(lights) and (stage.width / stage.height - 1.8).abs() < 0.01
+  for box in counts + keys + tab.bounding_boxes(css(".loss, #forecast")) {
+    expect is_on_screen(box, width, height) and not box.overlaps(stage) and not box.overlaps(lights)
+  }
+
+  for note in ["C3", "B4"] {
+    tab.tap(note)
+    expect honking(tab) == [note]
+    wait(200ms)
+  }
+
+  tab.finger_down(css(".stage"), stage.width - 1.0, 1.0)
+  tab.finger_up()
+  (x, y) = position(tab, "#pigeon")
+  expect x >= 1070.0 and y <= 10.0
+  tab.tap("Change the lights")
+  expect tab.is_visible("Brass Avenue is creeping along.")
+  expect tab.bounding_box(css("#traffic")) == stage
+}
+
+test "turning the phone keeps the jam and the loop" {
+  set_time_limit(3m)
+  tab = open_tab("/")
+  tab.resize(390, 800)
+  for key in ["p", "q", "p"] { tab.press(key) }
+  cars = drawn_cars(tab)
+  for (width, height) in [(844, 390), (390, 800)] {
+    tab.resize(width, height)
+    wait(100ms)
+    expect drawn_cars(tab) == cars and tab.is_visible("Stop the loop")
+    expect not tab.overflows_horizontally(css("html"))
+  }
 }
 
 test "the page stands up to random use" {

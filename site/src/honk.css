@@ -8,7 +8,7 @@
 @keyframes spread { from { scale: 0.25; opacity: 1 } }
 @keyframes pop { from { scale: 0.5 } 70% { scale: 1.15 } }
 
-@media (max-width: 600px) {
+@media (max-width: 600px), (orientation: landscape) and (max-width: 1000px) and (max-height: 500px) {
   .cry { scale: 1.2 }
   .ring { stroke-width: 12 }
 }

@@ -21,3 +21,10 @@ button[aria-disabled=true] { opacity: 0.5; cursor: default }
   background: var(--lamp);
   box-shadow: 0 0 10px var(--lamp);
 }
+
+/* These two leave their panel, for their areas of the page's grid beside the street. */
+@media (orientation: landscape) and (max-width: 1000px) and (max-height: 500px) {
+  #lights, button { position: absolute; inset: 0 }
+  #lights { grid-area: status }
+  button { grid-area: change; height: auto }
+}

@@ -18,6 +18,12 @@
   pointer-events: none;
 }
 
-@media (max-width: 600px) {
+@media (max-width: 600px), (orientation: landscape) and (max-width: 1000px) and (max-height: 500px) {
   #caption { bottom: 4px; left: 4px; padding: 3px 7px; font-size: 0.7rem }
+}
+
+/* In a street that's smaller still, the caption shrinks too, so that it stays off the roads. */
+@media (orientation: landscape) and (max-width: 1000px) and (max-height: 500px) {
+  .stage { container-type: inline-size }
+  #caption { font-size: min(0.7rem, 2.9cqw) }
 }

@@ -38,3 +38,24 @@ i.leaving { border: 1px dashed var(--go); background: #4dffa626 }
   h2 { width: 4rem }
   p { font-size: 0.78rem; text-align: end }
 }
+
+/* Here too, a forecast that wraps doesn't move the keys. There's no room for the pips, which only
+   repeat the count and the loss. */
+@media (orientation: landscape) and (max-width: 1000px) and (max-height: 500px) {
+  header {
+    grid-area: forecast;
+    flex-direction: column;
+    gap: 6px;
+    align-items: start;
+    justify-content: start;
+    height: auto;
+    margin: 6px 0 0;
+    overflow: auto;
+    contain: size;
+  }
+  h2 { width: auto }
+  p { font-size: 0.85rem; line-height: 1.25; text-align: start }
+  li { grid-template-rows: 16px 20px }
+  li:not(.missing) { background: var(--panel) }
+  .pips { display: none }
+}
