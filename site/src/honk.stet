@@ -1,26 +1,81 @@
 // What a honk looks like: rings that spread from the car, and a word in a speech bubble.
+import ./bubbles
 import ./car { Car }
-import ./roads
+import ./roads { Spot }
+import ./street
 import ./vehicle
 
 pub view Honk(car: Car) {
-  live spot = car.spot()
-
-  // The bubble stays inside the picture, even for a car at its edge.
-  live x = @spot.x.clamp(70, roads.width - 70)
-  live y = if @spot.y < 80 { @spot.y + 46 } else { @spot.y - 46 }
-  live half_width = 14 + 7 * car.kind.cry.size
-
   <g class="honk pitch-{car.note % 12}">
     <g transform={vehicle.placement(car)}>
       for _ in 0..3 { <circle class="ring" r="90"/> }
     </g>
-    <g transform="translate({@x} {@y}) rotate({car.id % 5 * 4 - 8})">
-      <g class="cry">
-        <rect x={-@half_width} y="-16" width={@half_width * 2} height="32" rx="14"/>
-        <path d={if @y < @spot.y { "M-8 14l8 14l8 -14" } else { "M-8 -14l8 -14l8 14" }}/>
+    if street.speech.of(car.id) is some(bubble) { <Cry car={car} middle={bubble.middle}/> }
+  </g>
+}
+
+view Cry(car: Car, middle: Spot) {
+  live half_width = bubbles.half_width(car.kind)
+
+  <g transform="translate({middle.x} {middle.y})">
+    <g class="cry">
+      <path d={tail_path(@half_width, F64(car.spot().x - middle.x), F64(car.spot().y - middle.y))}/>
+      <g transform="rotate({car.id % 5 * 4 - 8})">
+        <rect
+          x={-@half_width}
+          y={-bubbles.half_height}
+          width={@half_width * 2}
+          height={bubbles.half_height * 2}
+          rx="14"
+        />
         <text y="7">{car.kind.cry}</text>
       </g>
     </g>
   </g>
+}
+
+// A triangle that starts under a bubble's body, and points to a car that's this far from its
+// middle.
+fn tail_path(half_width: Int, east: F64, south: F64) -> Text {
+  (x, y) = (east / east.hypot(south), south / east.hypot(south))
+  base = 1.0 / max(x.abs() / F64(half_width - 14), y.abs() / 3.0)
+  tip = 1.0 / max(
+    x.abs() / F64(half_width + bubbles.tail),
+    y.abs() / F64(bubbles.half_height + bubbles.tail),
+  )
+  corners = [(base, -12.0), (tip, 0.0), (base, 12.0)].map(
+    ((
+      along,
+      aside,
+    )) => "{(along * x - aside * y).to_fixed(1)} {(along * y + aside * x).to_fixed(1)}"
+  )
+
+  "M{corners.join("L")}z"
+}
+
+// A tail stops at the curb, so a thread goes on from it to the car, in whichever lane that is.
+pub view Threads() {
+  if street.speech.all.is_empty() { return }
+
+  <clipPath id="round-the-notes">
+    <path clip-rule="evenodd" d={all_but_the_notes(street.gridlock.cars)}/>
+  </clipPath>
+  <g clip-path="url(#round-the-notes)">
+    for car in street.honking {
+      bubble = street.speech.of(car.id) else continue
+      route = "M{bubble.middle.x} {bubble.middle.y}L{car.spot().x} {car.spot().y}"
+      <path class="casing" d={route}/>
+      <path class="thread pitch-{car.note % 12}" d={route}/>
+    }
+  </g>
+}
+
+// The picture, with a hole for each roof's note.
+fn all_but_the_notes(cars: [Car]) -> Text {
+  holes = cars.map(car => {
+    (x, y) = car.middle()
+    "M{(x - 18.0).to_fixed(1)} {y.to_fixed(1)}a18 18 0 0 0 36 0a18 18 0 0 0 -36 0z"
+  })
+
+  "M0 0H{roads.width}V{roads.height}H0z{holes.join("")}"
 }

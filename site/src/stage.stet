@@ -1,5 +1,5 @@
 // The intersection as the player sees it, from above.
-import ./honk { Honk }
+import ./honk { Honk, Threads }
 import ./pigeon { Pigeon }
 import ./roads { Road, Spot }
 import ./scenery { Scenery }
@@ -56,6 +56,7 @@ view Traffic() {
   >
     for road in Road.all { <Signal road={road}/> }
     for car in street.gridlock.cars { <Vehicle id="car-{car.id}" car={car}/> }
+    <Threads/>
     <Pigeon/>
     for car in street.honking { <Honk car={car}/> }
   </svg>

@@ -1,5 +1,6 @@
 // The state of the street, and the things that a player can do to it.
 import ./answer { Answer }
+import ./bubbles { Bubbles }
 import ./districts { District }
 import ./driver { Hand, Press, Step }
 import ./horn { Blast }
@@ -13,6 +14,7 @@ pub var gridlock = Jam(Random.below(1_000_000_000))
 pub var listener = Spot { x: roads.width / 2, y: roads.height / 2 }
 pub var is_on_timer = true
 pub var latest: Answer? = none
+pub var speech = Bubbles()
 
 pub live stocks = tally.take_stock(@gridlock.cars)
 pub live is_green = @gridlock.lights is :green
@@ -32,6 +34,7 @@ pub fn press(key: Press) -> Answer {
   choice = @gridlock.press(key, @listener)
   if choice is some(at) {
     sound.start(@gridlock.cars[at].id, Blast(@gridlock.cars[at], @listener))
+    @speech.add(@gridlock.cars[at])
   }
 
   answer = Answer(@gridlock.cars, key.note, choice)
@@ -52,5 +55,7 @@ pub fn set_timer(is_on: Bool) { @is_on_timer = is_on }
 pub fn advance(step: Step) {
   if @is_on_timer { @gridlock.run_timer(step) }
   @gridlock.advance(step)
-  sound.keep_only(@honking.map(car => car.id))
+  still_honking = @honking.map(car => car.id)
+  sound.keep_only(still_honking)
+  @speech.keep_only(still_honking)
 }
