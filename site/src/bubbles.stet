@@ -48,7 +48,49 @@ fn is_beside_the_roads(room: Area) -> Bool {
     and not (room.overlaps(avenue) or room.overlaps(street) or room.overlaps(caption))
 }
 
+// The claims don't use the code's own test, since a slip in that would then be in both.
+spec fn are_apart(a: Area, b: Area) -> Bool {
+  a.right <= b.left or b.right <= a.left or a.bottom <= b.top or b.bottom <= a.top
+}
+
 pub type Bubbles { pub readonly all: List<Bubble> }
+  // No bubble hides another.
+  claim every later, bubble in @all {
+    every earlier in 0..later { are_apart(@all[earlier].room, bubble.room) }
+  }
+  // Each is inside the picture, and off the roads.
+  claim every bubble in @all {
+    (bubble.room.bottom <= 222 or bubble.room.top >= 378)
+      and (bubble.room.right <= 462 or bubble.room.left >= 618)
+      and 0 <= bubble.room.left < bubble.middle.x < bubble.room.right <= 1080
+      and 0 <= bubble.room.top < bubble.middle.y < bubble.room.bottom <= 600
+  }
+  // A bubble stays put, and only goes with its honk.
+  claim every method except [keep_only] {
+    @all.size >= old @all.size and every at, was in old @all { @all[at] == was }
+  }
+
+// No bubble hides the note of any car, wherever it drives. At its largest, with the ring round it,
+// a note reaches 25 units from the car's middle.
+pub proof fn hides_no_note(bubbles: Bubbles, car: Car) {
+  spec spot = car.spot()
+  claim every bubble in bubbles.all {
+    are_apart(bubble.room, Area {
+      left: spot.x - 25,
+      top: spot.y - 25,
+      right: spot.x + 25,
+      bottom: spot.y + 25,
+    })
+  }
+
+  prove if car.lane.road == :avenue {
+    249.0 < F64(spot.y) < 351.0
+  } else {
+    489.0 < F64(spot.x) < 591.0
+  }
+
+  prove if car.lane.road == :avenue { 248 <= spot.y <= 352 } else { 488 <= spot.x <= 592 }
+}
 
 pub fn Bubbles.new() -> Bubbles { Bubbles { all: [] } }
 
@@ -56,6 +98,9 @@ pub fn Bubbles.of(self, car: Int) -> Bubble? { @all.first_where(bubble => bubble
 
 // Gives a car that starts to honk the nearest free place, if there is one.
 pub fn Bubbles.add(edit self, car: Car) {
+  // A single honk always has its bubble.
+  claim if old @all.is_empty() { @all.size == 1 and @all[0].car == car.id }
+
   free = places.filter(place => {
     room = room_for(car.kind, place)
     is_beside_the_roads(room) and not @all.any(other => other.room.overlaps(room))
@@ -67,5 +112,7 @@ pub fn Bubbles.add(edit self, car: Car) {
 }
 
 pub fn Bubbles.keep_only(edit self, honking_cars: [Int]) {
+  claim @all == (old @all).filter(bubble => honking_cars.has(bubble.car))
+
   @all.retain(bubble => honking_cars.has(bubble.car))
 }

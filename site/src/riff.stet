@@ -25,3 +25,5 @@ fn could_be_recorded(cues: [Cue], length: Int) -> Bool {
 }
 
 pub fn Riff.from_the_top(self) -> Phrase { Phrase { cues: @cues, length: @length } }
+
+pub proof fn reads_back(riff: Riff) { claim json.try_decode<Riff>(json.encode(riff)) == riff }
