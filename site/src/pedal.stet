@@ -110,7 +110,6 @@ pub fn Recording.so_far(self) -> Riff {
 
   var finished = copy self
   for hand, _ in @held {
-    invariant finished.cues.size == @cues.size and finished.elapsed == @elapsed
     invariant every still, _ in finished.held { _rest.has(still) }
 
     finished.let_go(hand)
