@@ -264,3 +264,21 @@ test("even the biggest chord doesn't clip at full volume, first sound or not", a
     expectWithin((await page.finish()).peak, 0.5, 1, "the peak")
   }
 })
+
+test("a saved loop is silent on a new page until P is pressed, and then is heard at once", async () => {
+  const before = await studio.record(2)
+  await before.keyDown("p")
+  await honk(before, "y")
+  await before.keyDown("p")
+  await before.finish()
+
+  const page = await studio.record(5)
+  await page.wait(2)
+  const start = page.now
+  await page.keyDown("p")
+  await page.wait(1)
+  const sound = await page.finish()
+  expectSilence(sound.between(0, start))
+  expectWithin(sound.between(start + 0.04, start + 0.08).level, 0.05, 1, "the level as it starts")
+  expectNote(sound.between(start + 0.25, start + 0.5), "A4")
+})
