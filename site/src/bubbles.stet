@@ -22,7 +22,7 @@ pub const tail = 13
 
 // Three rows of bubbles fit on each side of the avenue.
 const places: List<Spot> = [37, 111, 185, 415, 489, 563].flat_map(
-  y => List.filled_by(roads.width / 5, column => Spot { x: column * 5, y })
+  y => List.filled_by(roads.width / 10, column => Spot { x: column * 10, y })
 )
 
 // `room` holds all that's drawn of the bubble.
