@@ -39,6 +39,21 @@ test "hiding the page silences it" {
   expect Speaker.stop.calls.size == 1
 }
 
+test "a horn that hiding stopped doesn't sound again when the page returns" {
+  tab = open_tab("/")
+  tab.press("p")
+  tab.key_down("t")
+  wait(2s)
+  tab.key_up("t")
+  tab.press("p")
+  wait(500ms)
+  tab.hide()
+  tab.show()
+  wait(1s)
+  expect drawn_cars(tab, only: ".honking").size == 1
+  expect Speaker.start.calls.size == 2 and Speaker.stop.calls.size == 2
+}
+
 test "the volume slider reaches the speaker, and leaves the keys working" {
   tab = open_tab("/")
   tab.type("Volume", "50")
