@@ -21,7 +21,7 @@ A keyboard made of gridlocked cars. Each car has one horn note, and the creeping
 - A car counts, and can answer, while any of it is in the picture. Of two cars that are equally near, the one that came first answers.
 - A honk's side and loudness are fixed as it starts.
 - Hiding the page stops its horns, and they don't sound again when it returns.
-- **No bubble hides a car's note or another bubble.** A honk's speech bubble takes the nearest free place beside the roads, inside the picture, and points to its car. It stays put while the honk lasts. If there's no room as the honk starts, it has only its rings.
+- **No bubble hides a car's note or another bubble.** A honk's speech bubble takes the nearest free place beside the roads, inside the picture and clear of the caption. Its tail points to its car, and a thread goes on to it, passing under any notes on the way. It stays put while the honk lasts. If there's no room as the honk starts, it has only its rings.
 
 ### The loop
 
@@ -33,7 +33,7 @@ A keyboard made of gridlocked cars. Each car has one horn note, and the creeping
 
 ### A phone held sideways
 
-The whole street, the strip's counts and losses, all 24 keys and "Change the lights" show together, with white keys at least 36 pixels wide. The title and the other controls are a scroll down, and nothing scrolls sideways. Turning the phone keeps the jam and the loop.
+The whole street, the strip's counts and losses, all 24 keys and "Change the lights" show together, with white keys at least 36 pixels wide. The title and the other controls are a scroll down, and nothing scrolls sideways. Turning the phone keeps the jam and the loop. This layout is for any landscape window of up to 1000 by 500, and its keys are that wide from 544 pixels across. The strip leaves out its pips there.
 
 ## The rules, and how they're checked
 
@@ -45,19 +45,22 @@ The whole street, the strip's counts and losses, all 24 keys and "Change the lig
 | The strip's counts exactly match the cars present. | Each note's count is the number of cars with that note, and the counts add up to all the cars. Its loss is the number of those that are marked to leave. (`take_stock`) | That the strip and the picture draw those figures and those cars, and that each of the cars is in the picture. |
 | The strip shows what the next green takes. | While the lights are red, the marked cars are just the two that came first in each lane of the road that goes next. No mark is added or removed until all of those have gone. Only a marked car can leave, on its own road's green, and that green doesn't end until it has taken them all. (`Jam`) No car moves on a red light. (`Jam.advance`) | That nobody overtakes, so that those two are at the front. That the marked cars do drive off, so that the green ends. That the next forecast appears as soon as they have. |
 | Each car has its own pitch and tone, and is heard in stereo. | A press asks the synthesizer for one horn if a car takes it, and otherwise for none. (`street.press`) The compiler checks that nothing else asks for one. (app.stet) | Which horn it asks for, that it's stopped with its honk, and all of the sound itself. |
+| Nothing loses a loop, except closing a new one. | No method of the pedal changes its loop, except one that ends a recording and plays the new loop. That takes a stomp, or 20 seconds. (`Pedal`) Any recording makes a loop that passes the test for a saved one (`Recording.so_far`), and any loop reads back from its JSON. (`riff.reads_back`) The compiler checks that only one function writes to storage. (app.stet) | That the loop has the notes that were played. That it's saved just as it closes, and loaded as the page opens. Which saves count as damaged. That the buttons and keys call the right methods, and that none swaps the pedal for another. |
+| A stopped loop presses no key, and never starts by itself. | A new pedal is stopped. It returns presses only while it's playing, and only a stomp starts a stopped loop, from its beginning. (`Pedal` and its methods) | That only P and the button stomp. That a playing loop presses its keys on time. |
+| No bubble hides a car's note or another bubble. | The boxes that are set aside for bubbles are inside the picture, and overlap neither each other nor the 25 units round any car's place. A box never moves, and the first honk in a silence always gets one. (bubbles.stet) | That a bubble is drawn within its box, and a note within those 25 units. That a bubble points to its car, takes the nearest free place, and lasts just as long as its honk. |
 
 The proofs are about calls that return, and those of `street.press` also rely on Stet's experimental model of a page. Their time is the game's, which moves a frame at a time, by at most 0.1 seconds. So a honk or a rest can be out by a frame, and below ten frames a second the whole game slows down. The sound has a clock of its own, by which a horn lasts at least 0.13 seconds and at most 4.5, so the shortest can outlast its car's honk by up to a frame. The ranges of a note, a lane's number, a spot and a honk's length are in their types, and are checked at run time wherever the compiler hasn't proved them.
 
-That cars never collide is only tested, as are the lights' timer, which cars arrive, the songbook and the loop pedal.
+That cars never collide is only tested, as are the lights' timer, which cars arrive, the songbook and the layouts. A phone is only simulated, by Chromium.
 
-**The sound** is tested by test/listen.mjs. It plays the built page in Chromium, renders the audio to memory, and measures the samples. It checks the pitch of all eight kinds of car and the tones of five, left and right, distance, when a horn starts and stops, even if it's the first or the frames are uneven, the volume, and that a chord of over 30 horns doesn't clip. It uses one fixed jam and no real audio device, and can't tell whether the horns sound good.
+**The sound** is tested by test/listen.mjs. It plays the built page in Chromium, renders the audio to memory, and measures the samples. It checks the pitch of all eight kinds of car and the tones of five, left and right, distance, when a horn starts and stops, even if it's the first or the frames are uneven, the volume, that a chord of over 30 horns doesn't clip, and that a saved loop is heard only once it's started. It uses one fixed jam and no real audio device, and can't tell whether the horns sound good.
 
 ## The code
 
 The page is all in site/src. Start with jam.stet, whose methods are the only way that the page can change a car.
 
-- **Rules,** with no vars or views: jam, casting, traffic, forecast, arrivals, tally, driver, car, roads, notes, districts, horn, answer, phrase, tunes and pedal.
+- **Rules,** with no vars or views: jam, casting, traffic, forecast, arrivals, tally, driver, car, roads, notes, districts, horn, answer, phrase, tunes, pedal, riff and bubbles.
 - **State and sound:** street, player, sound and speaker.
 - **Views:** app lays out the page. stage draws the street from scenery, vehicle, bodywork, honk and pigeon. The controls are keyboard, strip, signals, songbook, looper and help.
 
-The page uses Stet's look, icons and dialog. It leaves out widgets/shortcuts, because a note needs its key's release as well as its press, and goes by the key's place and not its letter. The same handler reads L and P.
+The page uses Stet's look, icons and dialog. It leaves out widgets/shortcuts, because a note needs its key's release as well as its press, and goes by the key's place and not its letter. The same handler reads L and P. It leaves out widgets/floating for the bubbles, because that keeps one box in the window, and not clear of others. It uses `Storage` and not a slot, because a slot follows other tabs. The loop is saved under the key "loop", and saved/ records its type.
