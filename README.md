@@ -47,7 +47,7 @@ The whole street, the strip's counts and losses, all 24 keys and "Change the lig
 | Each car has its own pitch and tone, and is heard in stereo. | A press asks the synthesizer for one horn if a car takes it, and otherwise for none. (`street.press`) The compiler checks that nothing else asks for one. (app.stet) | Which horn it asks for, that it's stopped with its honk, and all of the sound itself. |
 | Nothing loses a loop, except closing a new one. | No method of the pedal changes its loop, except one that ends a recording and plays the new loop. That takes a stomp, or 20 seconds. (`Pedal`) Any recording makes a loop that passes the test for a saved one (`Recording.so_far`), and any loop reads back from its JSON. (`riff.reads_back`) The compiler checks that only one function writes to storage. (app.stet) | That the loop has the notes that were played. That it's saved just as it closes, and loaded as the page opens. Which saves count as damaged. That the buttons and keys call the right methods, and that none swaps the pedal for another. |
 | A stopped loop presses no key, and never starts by itself. | A new pedal is stopped. It returns presses only while it's playing, and only a stomp starts a stopped loop, from its beginning. (`Pedal` and its methods) | That only P and the button stomp. That a playing loop presses its keys on time. |
-| No bubble hides a car's note or another bubble. | The boxes that are set aside for bubbles are inside the picture, and overlap neither each other nor the 25 units round any car's place. A box never moves, and the first honk in a silence always gets one. (bubbles.stet) | That a bubble is drawn within its box, and a note within those 25 units. That a bubble points to its car, takes the nearest free place, and lasts just as long as its honk. |
+| No bubble hides a car's note or another bubble. | The boxes that are set aside for bubbles are inside the picture, and overlap neither each other nor the 25 units round any car's place. A box never moves, and a honk always gets one if there are no others. (bubbles.stet) | That a bubble is drawn within its box, and a note within those 25 units. That a bubble points to its car, takes the nearest free place, and lasts just as long as its honk. |
 
 The proofs are about calls that return, and those of `street.press` also rely on Stet's experimental model of a page. Their time is the game's, which moves a frame at a time, by at most 0.1 seconds. So a honk or a rest can be out by a frame, and below ten frames a second the whole game slows down. The sound has a clock of its own, by which a horn lasts at least 0.13 seconds and at most 4.5, so the shortest can outlast its car's honk by up to a frame. The ranges of a note, a lane's number, a spot and a honk's length are in their types, and are checked at run time wherever the compiler hasn't proved them.
 
