@@ -12,8 +12,10 @@ A keyboard made of gridlocked cars. Each car has one horn note, and the creeping
 - **Move the pigeon** by clicking the street, and then with the arrow keys if you like. "Nearest" is measured from it, and so is the stereo, so try headphones.
 - **Change the lights** with L, or leave them on their timer. The roads take turns, and a green lets the front two cars out of each lane. Choose where the new cars come from, and the jam drifts into that district's scale.
 - **The strip** above the keys counts the cars that have each note, and marks in green those that the next green takes. While those cars are driving off, it shows the ones that haven't yet gone.
+- **Call a car** by clicking its note's cell on the strip, or with Shift and its key.
 - **The songbook** has the jam attempt a tune, or teaches it to you a key at a time.
 - **The loop pedal,** P, records a riff of up to 20 seconds. Each time round, it's played by whoever is in the jam by then. Once there's a loop, P stops it and starts it, and Shift+P records a new one.
+- **Book the band** for a tune or a loop, and the new cars bring the notes that it lacks.
 
 ### Cars and honks
 
@@ -22,6 +24,7 @@ A keyboard made of gridlocked cars. Each car has one horn note, and the creeping
 - A honk's side and loudness are fixed as it starts.
 - Hiding the page stops its horns, and they don't sound again when it returns.
 - **No bubble hides a car's note or another bubble.** A honk's speech bubble takes the nearest free place beside the roads, inside the picture and clear of the caption. Its tail points to its car, and a thread goes on to it, passing under any notes on the way. It stays put while the honk lasts. If there's no room as the honk starts, it has only its rings.
+- The pigeon's dotted lines pass under the notes too.
 
 ### The loop
 
@@ -31,9 +34,31 @@ A keyboard made of gridlocked cars. Each car has one horn note, and the creeping
 - If what was saved is damaged, or is no loop that the pedal could have made, the page starts with no loop.
 - If the browser won't save, the pedal still works, and says that the loop won't survive a reload. A reload then brings back the last loop that it did save, if any.
 
-### A phone held sideways
+### Calling a car
 
-The whole street, the strip's counts and losses, all 24 keys and "Change the lights" show together, with white keys at least 36 pixels wide. The title and the other controls are a scroll down, and nothing scrolls sideways. Turning the phone keeps the jam and the loop. This layout is for any landscape window of up to 1000 by 500, and its keys are that wide from 544 pixels across. The strip leaves out its pips there.
+- **Each accepted call brings exactly one car with its note, in the order called,** unless you cancel the calls or reload. Each car that joins takes the oldest call, whatever the district, and is then like any other.
+- **Calling and booking change only which new cars come.** They never change a car that's here, the lights, or the cars marked to leave.
+- A call isn't a key press. Nobody honks, and neither the pedal nor "Teach me" hears it. A held key calls once, and Shift doesn't disturb a note that's already held. A cell calls as the finger or the button lifts, so scrolling from it calls nobody.
+- Up to 12 calls wait. The strip shows a note's as "+2", and a line above it lists them in order. A 13th is refused, and the line says why until there's room again. "Cancel the calls" drops all that are waiting.
+
+### What a tune or a loop lacks
+
+- Each press ties up a car for the honk, the driver's rest and 0.15 seconds to spare. For each note, a tune or a loop *needs* the most cars that are tied up at once. A tune's bass counts, a loop runs on into its next times round, and an octave is no substitute.
+- It *lacks* what it needs beyond the cars present, whether or not they're busy or marked to leave. Calls that are waiting don't count. The songbook always shows this, and the pedal does while its loop is playing or stopped.
+- **"Everyone's here" means that every note will be spot on,** if the lights stay red, the drivers begin rested, nothing else plays, and no frame takes over 0.05 seconds.
+
+### Booking the band
+
+- While a tune or a loop is booked and no call is waiting, each car that joins gets the note that's furthest short of its need, and the lowest on a tie. For this, marked cars count as gone already. If nothing is short, the district chooses. A booking makes no calls, and shows no "+".
+- One thing is booked at a time. Choosing another tune ends a tune's booking, closing a new loop ends a loop's, and a reload ends either. Playing, stopping and canceling don't.
+- A loop that needs more than 30 cars in all can't be booked. The pedal says so, and a tune's booking stands.
+- The pedal has its switch once it has a loop. While a new one is being recorded, the switch is still the old loop's.
+
+### The layouts
+
+No key or cell moves as the calls, or what's lacking, change. At 1366 by 700, the street, the strip and the keys show together.
+
+On a phone that's held sideways, the whole street, the strip's counts, losses and calls, the line of calls, all 24 keys, "Change the lights" and "Cancel the calls" show together, with white keys at least 36 pixels wide. The title and the other controls are a scroll down, and nothing scrolls sideways. Turning the phone keeps the jam and the loop. This layout is for any landscape window of up to 1000 by 500, and its keys are that wide from 544 pixels across. The strip leaves out its pips there.
 
 ## The rules, and how they're checked
 
