@@ -55,27 +55,10 @@ fn tail_path(half_width: Int, east: F64, south: F64) -> Text {
 
 // A tail stops at the curb, so a thread goes on from it to the car, in whichever lane that is.
 pub view Threads() {
-  if street.speech.all.is_empty() { return }
-
-  <clipPath id="round-the-notes">
-    <path clip-rule="evenodd" d={all_but_the_notes(street.gridlock.cars)}/>
-  </clipPath>
-  <g clip-path="url(#round-the-notes)">
-    for car in street.honking {
-      bubble = street.speech.of(car.id) else continue
-      route = "M{bubble.middle.x} {bubble.middle.y}L{car.spot().x} {car.spot().y}"
-      <path class="casing" d={route}/>
-      <path class="thread pitch-{car.note % 12}" d={route}/>
-    }
-  </g>
-}
-
-// The picture, with a hole for each roof's note.
-fn all_but_the_notes(cars: [Car]) -> Text {
-  holes = cars.map(car => {
-    (x, y) = car.middle()
-    "M{(x - 18.0).to_fixed(1)} {y.to_fixed(1)}a18 18 0 0 0 36 0a18 18 0 0 0 -36 0z"
-  })
-
-  "M0 0H{roads.width}V{roads.height}H0z{holes.join("")}"
+  for car in street.honking {
+    bubble = street.speech.of(car.id) else continue
+    route = "M{bubble.middle.x} {bubble.middle.y}L{car.spot().x} {car.spot().y}"
+    <path class="casing" d={route}/>
+    <path class="thread pitch-{car.note % 12}" d={route}/>
+  }
 }

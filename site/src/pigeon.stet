@@ -1,7 +1,8 @@
 // The pigeon is the player's ears. "Nearest" is measured from it, and so is the stereo.
 import ./street
 
-pub view Pigeon() {
+// A dotted line goes to each car that it hears.
+pub view Earshot() {
   for car in street.honking {
     <line
       class="earshot"
@@ -11,6 +12,9 @@ pub view Pigeon() {
       y2={car.spot().y}
     />
   }
+}
+
+pub view Pigeon() {
   <g
     id="pigeon"
     class.startled={not street.honking.is_empty()}

@@ -1,6 +1,7 @@
 // The intersection as the player sees it, from above.
+import ./car { Car }
 import ./honk { Honk, Threads }
-import ./pigeon { Pigeon }
+import ./pigeon { Earshot, Pigeon }
 import ./roads { Road, Spot }
 import ./scenery { Scenery }
 import ./signals { Signal }
@@ -56,8 +57,23 @@ view Traffic() {
   >
     for road in Road.all { <Signal road={road}/> }
     for car in street.gridlock.cars { <Vehicle id="car-{car.id}" car={car}/> }
-    <Threads/>
+    if not street.honking.is_empty() {
+      <clipPath id="round-the-notes">
+        <path clip-rule="evenodd" d={all_but_the_notes(street.gridlock.cars)}/>
+      </clipPath>
+      <g clip-path="url(#round-the-notes)"><Threads/><Earshot/></g>
+    }
     <Pigeon/>
     for car in street.honking { <Honk car={car}/> }
   </svg>
+}
+
+// The picture, with a hole for each roof's note.
+fn all_but_the_notes(cars: [Car]) -> Text {
+  holes = cars.map(car => {
+    (x, y) = car.middle()
+    "M{(x - 18.0).to_fixed(1)} {y.to_fixed(1)}a18 18 0 0 0 36 0a18 18 0 0 0 -36 0z"
+  })
+
+  "M0 0H{roads.width}V{roads.height}H0z{holes.join("")}"
 }

@@ -37,3 +37,14 @@ test "the arrow keys move the pigeon" {
 
   expect position(tab, "#pigeon") == (500.0, 380.0)
 }
+
+test "the pigeon's lines are drawn with a hole for each roof's note" {
+  tab = open_tab("/")
+  for key in ["q", "e", "t"] { tab.key_down(key) }
+  expect tab.count(css(".earshot")) == 3
+  expect tab.count(css("[clip-path='url(#round-the-notes)'] .earshot")) == 3
+  outline = tab.attribute(css("#round-the-notes path"), "d") else ""
+  for car in drawn_cars(tab) {
+    expect outline.contains("M{(car.x - 18.0).to_fixed(1)} {car.y.to_fixed(1)}a18 18")
+  }
+}
