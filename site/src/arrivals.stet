@@ -10,8 +10,12 @@ import ./traffic
 // A car only joins if it can pull far enough into the picture to show the note on its roof.
 const label_margin = 18.0
 
+pub const most_calls = 12
+
 pub type Arrivals {
   pub district: District = :everywhere,
+  // The notes that the player has called for, with the oldest first.
+  pub calls: List<Note> = [],
   dice: random.Rng,
   pub readonly last_id: Int = 0,
 }
@@ -73,7 +77,7 @@ fn Arrivals.next_car(edit self, cars: [Car], lane: Lane) -> Car? {
   room = try traffic.room_in(cars, lane)
   if not fits(:sedan, room) { return none }
 
-  note = @pick_note(cars)
+  note = if @calls.is_empty() { @pick_note(cars) } else { @calls.remove(0) }
   kinds = Kind.all.filter(kind => kind.lowest <= note <= kind.highest and fits(kind, room))
   kind = @dice.choice(kinds) else panic("a sedan can have any note")
   goal = traffic.resting_place(lane.road, room, kind.length)

@@ -1,11 +1,12 @@
 // The whole intersection. Only the methods here can change its cars, so the rules that they keep
 // hold whatever the page does.
-import ./arrivals { Arrivals, are_in_order }
+import ./arrivals { Arrivals, are_in_order, most_calls }
 import ./car { Car, is_same_car }
 import ./casting
 import ./districts { District }
 import ./driver { Hand, Press, Step }
 import ./forecast
+import ./notes { Note }
 import ./roads { Road, Spot }
 import ./traffic
 
@@ -94,6 +95,17 @@ pub fn Jam.set_district(edit self, district: District) {
 
   @arrivals.district = district
 }
+
+pub fn Jam.calls(self) -> [Note] { @arrivals.calls }
+
+// Returns false if too many calls are waiting already.
+pub fn Jam.call(edit self, note: Note) -> Bool {
+  if @arrivals.calls.size >= most_calls { return false }
+  @arrivals.calls.push(note)
+  true
+}
+
+pub fn Jam.cancel_calls(edit self) { @arrivals.calls.clear() }
 
 // Whether the cars that are marked to leave have their green already.
 pub fn Jam.are_leavers_moving(self) -> Bool {

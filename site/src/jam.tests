@@ -1,5 +1,3 @@
-import ./notes { Note }
-
 const middle = Spot { x: 540, y: 300 }
 
 type Frames = Int where 1 <= it <= 40
@@ -131,4 +129,49 @@ test "a green ends even if every driver honks whenever they can" {
 
   expect jam.turn == :street
   expect_orderly(jam)
+}
+
+// Runs greens until at least `count` cars have joined, and returns their notes in order.
+fn next_to_join(edit jam: Jam, count: Int) -> List<Note> {
+  var joined = List<Note>()
+  while joined.size < count {
+    before = ids(jam.cars)
+    jam.change_lights()
+    finish_green(edit jam)
+    joined.append(jam.cars.filter(car => not before.has(car.id)).map(car => car.note))
+  }
+
+  joined
+}
+
+test "each call brings one car, in order, and then the district chooses again" {
+  var jam = Jam(each(1, 2, 3))
+  jam.set_district(:suburbs)
+  called: List<Note> = [1, 22, 1, 1, 3, 6, 8, 10, 13, 15, 18, 20]
+  for note in called { expect jam.call(note) }
+  expect not jam.call(3) and jam.calls() == called
+
+  joined = next_to_join(edit jam, 16)
+  expect joined[..12] == called and not joined[12..].any(notes.is_sharp)
+  expect jam.calls().is_empty()
+  expect jam.cars.all(car => car.kind.lowest <= car.note <= car.kind.highest)
+}
+
+test "calls that are canceled leave no trace" {
+  var jam = Jam(1), untouched = Jam(1)
+  expect jam.call(1) and jam.call(6)
+  jam.cancel_calls()
+  expect next_to_join(edit jam, 6) == next_to_join(edit untouched, 6)
+}
+
+test "a jam of one note still flows, whether its cars are long or short" {
+  set_time_limit(2m)
+  var jam = Jam(1)
+  note: Note = each(0, 23)
+  for _ in 0..14 {
+    while jam.call(note) {}
+    expect next_to_join(edit jam, 1).size >= 3
+  }
+
+  expect jam.cars.all(car => car.note == note)
 }
