@@ -3,7 +3,7 @@ main {
   display: grid;
   grid-template:
     "title instrument" auto
-    "controls instrument" 1fr / 290px minmax(0, max(640px, (100dvh - 274px) * 1.8));
+    "controls instrument" 1fr / 290px minmax(0, max(640px, (100dvh - 308px) * 1.8));
   gap: 10px 16px;
   justify-content: center;
   padding: 14px;
@@ -40,13 +40,13 @@ footer { display: grid; grid-template-columns: 1fr auto; align-items: center }
   main {
     position: relative;
     grid-template:
-      "street forecast" 1fr
-      "street status" 24px
-      "street change" 48px
-      "keys keys" auto
-      "title title" auto
-      "controls controls" auto / min((100dvh - 154px) * 1.8, 66%) minmax(0, 1fr);
-    gap: 5px 10px;
+      "street bulletin bulletin" 1fr
+      "street status status" clamp(16px, 25dvh - 70px, 24px)
+      "street change cancel" clamp(36px, 25dvh - 46px, 48px)
+      "keys keys keys" auto
+      "title title title" auto
+      "controls controls controls" auto / min((100dvh - 154px) * 1.8, 66%) minmax(0, 1fr) 68px;
+    gap: 5px 8px;
     padding: 6px;
   }
   header { padding: 10px 6px }

@@ -11,7 +11,7 @@ import ./sound { Volume }
 import ./speaker { Speaker, WebAudio }
 import ./stage { Stage }
 import ./street
-import ./strip { Forecast }
+import ./strip { Bulletin }
 
 with Speaker = WebAudio {}
 
@@ -44,6 +44,7 @@ fn key_down(event: KeyEvent) {
   event.prevent_default()
   if event.repeat { return }
   match note {
+    some(called) if event.shift => street.call(called)
     some(played) => player.press(Press { note: played, hand: :key(played) })
     none if event.code == "KeyL" => street.change_lights()
     none if event.shift => looper.arm()
@@ -70,7 +71,7 @@ view Page() {
     <div class="instrument">
       <Stage/>
       <section class="dashboard">
-        <Forecast/>
+        <Bulletin/>
         <Keyboard/>
       </section>
     </div>

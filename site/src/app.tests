@@ -78,6 +78,37 @@ test "a phone that's held sideways shows the street, the strip, the keys and the
   expect tab.bounding_box(css("#traffic")) == stage
 }
 
+fn is_within(inner: BoundingBox, outer: BoundingBox) -> Bool {
+  inner.x >= outer.x
+    and inner.y >= outer.y - 1.0
+    and inner.x + inner.width <= outer.x + outer.width
+    and inner.y + inner.height <= outer.y + outer.height + 1.0
+}
+
+test "twelve calls and a refusal fit with all the rest, and move no key or cell" {
+  set_time_limit(3m)
+  tab = open_blank_tab()
+  tab.add_touch_screen()
+  (width, height) = each((844, 390), (667, 375), (568, 280), (1366, 700), (360, 800))
+  tab.resize(width, height)
+  tab.visit("/")
+  before = tab.bounding_boxes(css(".key, .strip li"))
+  for _ in 0..13 { tab.press("shift+2") }
+  expect tab.bounding_boxes(css(".key, .strip li")) == before
+  expect not tab.overflows_horizontally(css("html"))
+
+  texts = tab.bounding_boxes(css("#forecast, .calls p"))
+  expect texts.all(text => is_within(text, tab.bounding_box(css(".bulletin"))))
+  expect is_within(tab.bounding_box(css(".called")), tab.bounding_box(css("#stock-13")))
+  expect tab.is_visible("Only 12 calls can wait.")
+
+  var parts = texts + tab.bounding_boxes(css("#traffic, .strip, .keys, .calls button"))
+  if height < 500 { parts += tab.bounding_boxes(css("#lights, aside .primary")) }
+  for at, part in parts {
+    expect is_on_screen(part, width, height) and not parts[..at].any(other => other.overlaps(part))
+  }
+}
+
 test "turning the phone keeps the jam and the loop" {
   set_time_limit(3m)
   tab = open_tab("/")

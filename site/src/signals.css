@@ -26,5 +26,5 @@ button[aria-disabled=true] { opacity: 0.5; cursor: default }
 @media (orientation: landscape) and (max-width: 1000px) and (max-height: 500px) {
   #lights, button { position: absolute; inset: 0 }
   #lights { grid-area: status }
-  button { grid-area: change; height: auto }
+  button { grid-area: change; height: auto; min-height: 0; padding: 0 4px; line-height: 1.1; white-space: normal }
 }

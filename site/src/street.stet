@@ -1,10 +1,12 @@
 // The state of the street, and the things that a player can do to it.
 import ./answer { Answer }
+import ./arrivals
 import ./bubbles { Bubbles }
 import ./districts { District }
 import ./driver { Hand, Press, Step }
 import ./horn { Blast }
 import ./jam { Jam }
+import ./notes { Note }
 import ./roads { Spot }
 import ./sound
 import ./speaker { Speaker }
@@ -15,13 +17,18 @@ pub var listener = Spot { x: roads.width / 2, y: roads.height / 2 }
 pub var is_on_timer = true
 pub var latest: Answer? = none
 pub var speech = Bubbles()
+var was_call_refused = false
 
 pub live stocks = tally.take_stock(@gridlock.cars)
+pub live calls: List<Note> = @gridlock.calls()
 pub live is_green = @gridlock.lights is :green
 pub live honking = @gridlock.cars.filter(car => car.is_honking())
 
 // The keys that are being answered, which for a car that fills in isn't its own note.
 pub live sounding = @honking.filter_map(car => car.driver.answering())
+
+// A refusal is only worth explaining until there's room for another call.
+pub live is_refusing = @was_call_refused and @calls.size == arrivals.most_calls
 
 pub fn press(key: Press) -> Answer {
   // The jam gets this press just once.
@@ -43,6 +50,10 @@ pub fn press(key: Press) -> Answer {
 }
 
 pub fn release(hand: Hand) { @gridlock.release(hand) }
+
+pub fn call(note: Note) { @was_call_refused = not @gridlock.call(note) }
+
+pub fn cancel_calls() { @gridlock.cancel_calls() }
 
 pub fn move_listener(spot: Spot) { @listener = spot }
 

@@ -1,9 +1,16 @@
-// The strip shows the notes on hand, and which of them the green light takes away.
+// The strip shows the notes on hand, and which of them the green light takes away. Each of its
+// cells calls a car.
+import ./arrivals { most_calls }
 import ./notes
 import ./street
 import ./tally { Stock }
 
-pub view Forecast() {
+// What's going and what's coming.
+pub view Bulletin() {
+  <div class="bulletin"><Forecast/><Calls/></div>
+}
+
+view Forecast() {
   <header>
     <h2>"Horns on hand"</h2>
     <p id="forecast">
@@ -19,6 +26,31 @@ pub view Forecast() {
   </header>
 }
 
+view Calls() {
+  <div class="calls">
+    <p role="status">
+      if street.calls.is_empty() {
+        <span class="offer">
+          "To call a car, click its note on the strip, or press Shift with its key."
+        </span>
+      } else {
+        <span id="calls">
+          <b>"On their way: "</b>
+          "{street.calls.map(notes.name).join(", ")}."
+        </span>
+      }
+      if street.is_refusing {
+        " "
+        <strong id="refusal">"Only {most_calls} calls can wait."</strong>
+      }
+    </p>
+    // Like the lights' button, it's never truly disabled, so that it keeps the focus.
+    <button aria-disabled={street.calls.is_empty()} on.click={street.cancel_calls()}>
+      "Cancel the calls"
+    </button>
+  </div>
+}
+
 pub view Strip(stocks: [Stock]) {
   <ol class="strip">
     for stock in stocks { <Cell stock={stock}/> }
@@ -26,20 +58,38 @@ pub view Strip(stocks: [Stock]) {
 }
 
 view Cell(stock: Stock) {
+  // The pointer that went down here. One that slides up from the keys calls nobody as it lifts.
+  var pointer: Int? = none
+
+  live called = street.calls.count(note => note == stock.note)
+  live on_their_way = if @called > 0 { ", {@called} called" } else { "" }
+
   <li
     id="stock-{stock.note}"
     class="pitch-{stock.note % 12}"
     class.missing={stock.present == 0}
     class.last-call={stock.is_last_call()}
-    aria-label="{notes.name(stock.note)}: {stock.present.with_noun("car", "cars")}, {stock.leaving} leaving"
+    aria-label="{notes.name(stock.note)}: {stock.present.with_noun("car", "cars")}, {stock.leaving} leaving{@on_their_way}"
   >
-    <span class="tag">
-      {notes.letter(stock.note)}
-      if stock.leaving > 0 { <b class="loss">"−{stock.leaving}"</b> }
-    </span>
-    <span class="pips">
-      for pip in 0..stock.present { <i class.leaving={pip < stock.leaving}></i> }
-    </span>
-    <span class="count">{stock.present}</span>
+    // A finger makes no click while another holds a key, so only Enter and screen readers use that.
+    <button
+      class="plain"
+      aria-label="Call {notes.name(stock.note)}"
+      on.pointerdown={if event.button == 0 { @pointer = event.id }}
+      on.pointerleave={@pointer = none}
+      on.pointerup={if @pointer.take() == event.id { street.call(stock.note) }}
+      on.click={if event.click_count == 0 { street.call(stock.note) }}
+      on.keydown={if event.repeat and event.key == "Enter" { event.prevent_default() }}
+    >
+      <span class="tag">
+        {notes.letter(stock.note)}
+        if stock.leaving > 0 { <b class="loss">"−{stock.leaving}"</b> }
+      </span>
+      <span class="pips" style.--pips="{stock.present}">
+        for pip in 0..stock.present { <i class.leaving={pip < stock.leaving}></i> }
+      </span>
+      <span class="count">{stock.present}</span>
+      if @called > 0 { <span class="called">"+{@called}"</span> }
+    </button>
   </li>
 }
