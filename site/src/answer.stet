@@ -26,7 +26,7 @@ pub fn Answer.caption(self) -> Text {
     :exact(kind) => "A {kind.title} takes the {wanted}."
     :octave(kind) => "No rested {wanted}, so a {kind.title} fills in with {octave}."
     :all_busy => "Every {notes.letter(@note)} is honking or out of patience."
-    :nobody => "Nobody here has {wanted} or {octave}. Try the lights."
+    :nobody => "Nobody here has {wanted} or {octave}. Call one on the strip, or by Shift+{notes.key_cap(@note)}."
   }
 }
 

@@ -1,16 +1,11 @@
 // The piano keys, and the computer keys that play them.
 import browser
 import ./driver { Press }
-import ./notes { Note }
+import ./notes { Note, key_cap }
 import ./player
 import ./songbook
 import ./street
 import ./strip { Strip }
-
-// Each octave takes two rows of a computer's keyboard, with the black keys above the white ones.
-const key_caps = "ZSXDCVGBHNJMQ2W3ER5T6Y7U"
-
-fn key_cap(note: Note) -> Char { Char(key_caps[note]) }
 
 // Keys go by their place and not their letter, so that they're a piano's shape in any layout.
 pub fn note_for(code: Str) -> Note? {

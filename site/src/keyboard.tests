@@ -52,7 +52,8 @@ test "a note that no car has in either octave is greyed out, and says so" {
   tab = open_tab("/")
   expect tab.texts(css(".key.dead span")) == ["C♯3", "F♯3", "C♯4", "F♯4"]
   tab.press("2")
-  expect honking(tab) == [] and tab.is_visible("Nobody here has C♯4 or C♯3. Try the lights.")
+  expect honking(tab) == []
+  expect tab.is_visible("Nobody here has C♯4 or C♯3. Call one on the strip, or by Shift+2.")
 }
 
 test "a car that's due to leave sits through the green until its honk is over" {

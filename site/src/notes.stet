@@ -29,3 +29,8 @@ pub fn octave_of(note: Note) -> Note {
 }
 
 pub fn hertz(note: Note) -> F64 { 440.0 * 2.0.pow(F64(note - concert_a) / 12.0) }
+
+// Each octave takes two rows of a computer's keyboard, with the black keys above the white ones.
+const key_caps = "ZSXDCVGBHNJMQ2W3ER5T6Y7U"
+
+pub fn key_cap(note: Note) -> Char { Char(key_caps[note]) }

@@ -48,3 +48,19 @@ test "the pigeon's lines are drawn with a hole for each roof's note" {
     expect outline.contains("M{(car.x - 18.0).to_fixed(1)} {car.y.to_fixed(1)}a18 18")
   }
 }
+
+test "the longest caption stays in the corner that the bubbles and the roads leave it" {
+  set_time_limit(3m)
+  tab = open_tab("/")
+  tab.press("s")
+  expect tab.has_text(css("#caption"), "Shift+S")
+  for (width, height) in [
+    (1366, 700), (1024, 600), (390, 800), (320, 600), (667, 375), (568, 280),
+  ] {
+    tab.resize(width, height)
+    (picture, caption) = (tab.bounding_box(css("#traffic")), tab.bounding_box(css("#caption")))
+    scale = 1080.0 / picture.width
+    expect (caption.y - picture.y) * scale >= 452.0
+    expect (caption.x + caption.width - picture.x) * scale <= 462.0
+  }
+}
