@@ -29,8 +29,10 @@ pub type Driver = rested | honking(press: Press, elapsed: Elapsed) | calming(lef
 pub fn honk_length(wanted: Int) -> HonkLength { wanted.clamp(shortest_honk, longest_honk) }
 
 // A longer honk takes longer to get over.
+pub fn rest_after(honked: Int) -> Int { 350 + honked / 2 }
+
 fn calming_after(honked: Int) -> Driver {
-  total = 350 + honked / 2
+  total = rest_after(honked)
   :calming(total, total)
 }
 

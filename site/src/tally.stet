@@ -30,13 +30,21 @@ pub fn take_stock(cars: [Car]) -> List<Stock> {
 
 // Says what a green takes, as in "C3 ×2, E3 and G4 (your last)".
 pub fn describe_losses(stocks: [Stock]) -> Text {
-  var losses = stocks.filter(stock => stock.leaving > 0).map(describe_loss)
-  last = losses.pop() else return "nothing"
-  if losses.is_empty() { last } else { "{losses.join(", ")} and {last}" }
+  listed(stocks.filter(stock => stock.leaving > 0).map(describe_loss)) else "nothing"
 }
 
 fn describe_loss(stock: Stock) -> Text {
   warning = if stock.is_last_call() { " (your last)" } else { "" }
-  times = if stock.leaving > 1 { " ×{stock.leaving}" } else { "" }
-  "{notes.name(stock.note)}{times}{warning}"
+  "{times(stock.note, stock.leaving)}{warning}"
+}
+
+// Gives "C3", or "C3 ×2".
+pub fn times(note: Note, cars: Int) -> Text {
+  if cars > 1 { "{notes.name(note)} ×{cars}" } else { notes.name(note) }
+}
+
+// Gives "A, B and C", or none if there are no items.
+pub fn listed(take items: List<Text>) -> Text? {
+  last = try items.pop()
+  if items.is_empty() { last } else { "{items.join(", ")} and {last}" }
 }
