@@ -17,6 +17,9 @@
 
 html, body { background: var(--night) }
 
+/* A panel that grows may bring a scroll bar, which mustn't push the keys aside. */
+html { scrollbar-gutter: stable }
+
 /* A note has the same color on its cars, its key and the strip, in both octaves. */
 .pitch-0 { --paint: #ff6161 }
 .pitch-1 { --paint: #d9805f }

@@ -15,10 +15,15 @@ header p { margin: 8px 0 0; color: var(--dim); font-size: 0.85rem; line-height: 
 h1 { margin: 0; color: var(--cream); font: italic 900 1.85rem / 1 var(--font-heading); text-transform: uppercase }
 h1 span { display: block; color: var(--amber); text-shadow: 2px 2px 0 #c2364f }
 
-aside { grid-area: controls; display: grid; grid-template-rows: auto auto auto min-content; gap: 10px; max-height: 760px }
+aside { grid-area: controls; display: grid; grid-template-rows: auto auto auto min-content; gap: 10px; max-height: 820px }
 footer { display: grid; grid-template-columns: 1fr auto; align-items: center }
-.instrument { grid-area: instrument; display: grid; gap: 10px; align-content: start }
+.instrument { grid-area: instrument; display: grid; gap: 10px; align-self: start }
 .dashboard { padding: 10px 12px 12px; border-radius: 14px; background: var(--panel) }
+
+/* The controls can be taller than the window, so the street and the keys stay put as they scroll. */
+@media (min-width: 901px) {
+  .instrument { position: sticky; top: 14px }
+}
 
 @media (max-width: 900px) {
   main { grid-template: "title" "instrument" "controls" / minmax(0, 1fr); padding: 10px }

@@ -1,10 +1,12 @@
 // The loop pedal's state and its panel.
 import json
+import ./band
 import ./driver { Hand, Press, Step }
 import ./notes
 import ./pedal { Pedal }
 import ./phrase { Phrase }
 import ./riff { Riff, longest_loop }
+import ./roster { Lacks }
 import ./sound
 import ./street
 
@@ -13,6 +15,10 @@ const storage_key = "loop"
 // What's saved is read just this once, so a loop that's closed in another tab changes nothing here.
 var state = Pedal(load())
 var is_unsaved = false
+
+// The pedal changes at every frame, but this is only worked out again for a new loop.
+live kept_loop = @state.kept
+live needs = @kept_loop.map(band.needs_of_loop)
 
 fn load() -> Riff? { json.try_decode<Riff>(try Storage.get(:local, storage_key)) }
 
@@ -53,7 +59,7 @@ live label = match @state.mode {
 }
 
 pub view Looper() {
-  <section class="panel">
+  <section id="looper" class="panel">
     <h2>"Loop pedal"</h2>
     <div class="buttons">
       <button
@@ -97,6 +103,11 @@ pub view Looper() {
         "Recording starts with your first note, and lasts up to {longest_loop / 1000} seconds."
       </p>
       :recording(tape) => <PianoRoll riff={tape.so_far().from_the_top()}/>
+    }
+    if @needs is some(needs) {
+      <div class="roster">
+        if not @state.is_busy() { <Lacks needs={needs}/> }
+      </div>
     }
     if @is_unsaved {
       <p class="unsaved" role="alert">

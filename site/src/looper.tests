@@ -1,5 +1,5 @@
 import test_tabs { BrowserTab, css, open_tab, wait }
-import ./reading { Eavesdropper, honking }
+import ./reading { Eavesdropper, honking, reload }
 import ./speaker { Speaker }
 
 with test_tabs, Speaker = Eavesdropper {}
@@ -10,14 +10,6 @@ fn open_page() -> BrowserTab {
   tab = open_tab("/")
   tab.set_frame_rate(20)
   tab
-}
-
-// A page stops its horns as it unloads, and by then it can't reach the fake speaker. Hiding it
-// first stops them while it can.
-fn reload(tab: BrowserTab) {
-  tab.hide()
-  tab.reload()
-  tab.show()
 }
 
 // Records C4, and G4 a second later, and closes the loop a second after that.

@@ -1,5 +1,5 @@
 // Helpers that read the page back, as a player would see and hear it.
-import test_tabs { BrowserTab, css }
+import test_tabs { BrowserTab, css, open_tab }
 import ./horn { Blast }
 import ./speaker { Speaker }
 
@@ -31,6 +31,29 @@ pub fn honking(tab: BrowserTab) -> List<Text> { tab.texts(css(".car.honking .rou
 // The cars that have a note, starting with the nearest to a point.
 pub fn by_distance(tab: BrowserTab, note: Str, x: F64, y: F64) -> List<DrawnCar> {
   drawn_cars(tab).filter(car => car.note == note).sorted_by(car => (car.x - x).hypot(car.y - y))
+}
+
+// The notes of the cars that aren't among the first `opening`, in the order that they came.
+pub fn joined(tab: BrowserTab, opening: [DrawnCar]) -> List<Text> {
+  stayed = tab.count(css(opening.map(car => "#{car.id}").join(", ")))
+  tab.texts(css(".car .roundel"))[stayed..]
+}
+
+// Only C major comes, and only when the lights are changed by hand.
+pub fn open_in_the_suburbs() -> BrowserTab {
+  tab = open_tab("/")
+  tab.set_frame_rate(10)
+  tab.click("Change them on a timer")
+  tab.type("New cars come from", "The suburbs (C major)")
+  tab
+}
+
+// A page stops its horns as it unloads, and by then it can't reach the fake speaker. Hiding it
+// first stops them while it can.
+pub fn reload(tab: BrowserTab) {
+  tab.hide()
+  tab.reload()
+  tab.show()
 }
 
 // A speaker that makes no sound. A test reads what it was asked for in `Speaker.start.calls`.

@@ -1,8 +1,10 @@
 // Tunes that the jam plays by itself, or that the player picks out a key at a time.
 import ./answer { Answer }
+import ./band
 import ./driver { Press, Step }
 import ./notes { Note }
 import ./phrase { Phrase }
+import ./roster { Lacks }
 import ./street
 import ./tunes { Tune }
 
@@ -13,6 +15,8 @@ var mode = Mode.idle
 
 // What came of each of the tune's notes so far.
 var answers = List<Answer>()
+
+live needs = band.needs_of(@tune.arrangement().cues)
 
 // The key that the player should press next.
 pub live next_note: Note? = if @mode is :learning(melody) {
@@ -52,7 +56,7 @@ live status = match @mode {
 }
 
 pub view Songbook() {
-  <section class="panel">
+  <section id="songbook" class="panel">
     <h2>"Songbook"</h2>
     <select
       aria-label="Tune"
@@ -64,6 +68,7 @@ pub view Songbook() {
     >
       for choice in Tune.all { <option value={choice.name}>{choice.title}</option> }
     </select>
+    <div class="roster"><Lacks needs={@needs}/></div>
     <div class="pair">
       <button
         on.click={

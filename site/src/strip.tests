@@ -1,5 +1,5 @@
 import test_tabs { BrowserTab, becomes_true, css, open_blank_tab, open_tab, wait }
-import ./reading { DrawnCar, Eavesdropper, drawn_cars, honking }
+import ./reading { Eavesdropper, drawn_cars, honking, joined, open_in_the_suburbs }
 import ./speaker { Speaker }
 
 with test_tabs, Speaker = Eavesdropper {}
@@ -52,23 +52,9 @@ test "a green takes away just what the strip said it would" {
   expect after.size > before.size - gone.size
 }
 
-fn open_in_the_suburbs() -> BrowserTab {
-  tab = open_tab("/")
-  tab.set_frame_rate(10)
-  tab.click("Change them on a timer")
-  tab.type("New cars come from", "The suburbs (C major)")
-  tab
-}
-
 fn plus_of(tab: BrowserTab, name: Str) -> Text {
   note = notes.parse(name) else panic("it isn't a note")
   tab.texts(css("#stock-{note} .called")).join("")
-}
-
-// The notes of the cars that aren't among the first `opening`, in the order that they came.
-fn joined(tab: BrowserTab, opening: [DrawnCar]) -> List<Text> {
-  stayed = tab.count(css(opening.map(car => "#{car.id}").join(", ")))
-  tab.texts(css(".car .roundel"))[stayed..]
 }
 
 test "calls show on the strip and in the line, and each falls as its car is first counted" {

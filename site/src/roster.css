@@ -1,0 +1,2 @@
+.lacks { color: var(--amber); font-size: 0.8rem }
+.complete { color: var(--go) }
