@@ -1,5 +1,6 @@
 // Makes the cars that join the back of the jam.
 import random
+import ./band { Booking }
 import ./car { Car, Kind }
 import ./districts { District }
 import ./forecast
@@ -16,6 +17,7 @@ pub type Arrivals {
   pub district: District = :everywhere,
   // The notes that the player has called for, with the oldest first.
   pub calls: List<Note> = [],
+  pub booking: Booking? = none,
   dice: random.Rng,
   pub readonly last_id: Int = 0,
 }
@@ -77,7 +79,7 @@ fn Arrivals.next_car(edit self, cars: [Car], lane: Lane) -> Car? {
   room = try traffic.room_in(cars, lane)
   if not fits(:sedan, room) { return none }
 
-  note = if @calls.is_empty() { @pick_note(cars) } else { @calls.remove(0) }
+  note = @next_note(cars)
   kinds = Kind.all.filter(kind => kind.lowest <= note <= kind.highest and fits(kind, room))
   kind = @dice.choice(kinds) else panic("a sedan can have any note")
   goal = traffic.resting_place(lane.road, room, kind.length)
@@ -86,6 +88,16 @@ fn Arrivals.next_car(edit self, cars: [Car], lane: Lane) -> Car? {
 }
 
 fn fits(kind: Kind, room: F64) -> Bool { kind.length / 2.0 + label_margin <= room }
+
+// A call comes first, then the band, and then whatever the district sends.
+fn Arrivals.next_note(edit self, cars: [Car]) -> Note {
+  if not @calls.is_empty() { return @calls.remove(0) }
+  if @booking is some(booking) and band.most_wanted(booking.needs, cars) is some(note) {
+    return note
+  }
+
+  @pick_note(cars)
+}
 
 // A scarce note is likelier than a plentiful one. So gaps in the scale come and go, but it never
 // drifts into being unplayable.

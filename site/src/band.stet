@@ -1,4 +1,5 @@
 // The cars that it takes to play a tune or a loop. Times are in milliseconds.
+import ./car { Car }
 import ./driver { HonkLength }
 import ./notes { Note }
 import ./phrase { Cue }
@@ -52,4 +53,27 @@ pub fn lacks(needs: Needs, stocks: [Stock]) -> List<Lack> {
 pub fn describe(lacking: [Lack]) -> Text {
   list = tally.listed(lacking.map(lack => tally.times(lack.note, lack.cars)))
   if list is some(names) { "Lacks {names}." } else { "Everyone's here." }
+}
+
+// Who the band is booked for.
+pub type Act = songbook | pedal
+
+pub data Booking { act: Act, needs: Needs }
+
+pub const largest_band = 30
+
+pub fn can_book(needs: Needs) -> Bool { needs.sum() <= largest_band }
+
+// The note that's furthest short of its need once the marked cars have gone, if any is short.
+pub fn most_wanted(needs: Needs, cars: [Car]) -> Note? {
+  var wanted: Note? = none, furthest = 0
+  for stock in tally.take_stock(cars) {
+    short = needs[stock.note] - (stock.present - stock.leaving)
+    if short > furthest {
+      wanted = stock.note
+      furthest = short
+    }
+  }
+
+  wanted
 }

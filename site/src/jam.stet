@@ -1,6 +1,7 @@
 // The whole intersection. Only the methods here can change its cars, so the rules that they keep
 // hold whatever the page does.
 import ./arrivals { Arrivals, are_in_order, most_calls }
+import ./band { Act, Booking }
 import ./car { Car, is_same_car }
 import ./casting
 import ./districts { District }
@@ -106,6 +107,17 @@ pub fn Jam.call(edit self, note: Note) -> Bool {
 }
 
 pub fn Jam.cancel_calls(edit self) { @arrivals.calls.clear() }
+
+pub fn Jam.is_booked(self, act: Act) -> Bool { @arrivals.booking?.act == act }
+
+// This ends any other booking, unless the band is too large to book.
+pub fn Jam.book(edit self, booking: Booking) {
+  if band.can_book(booking.needs) { @arrivals.booking = booking }
+}
+
+pub fn Jam.end_booking(edit self, act: Act) {
+  if @is_booked(act) { @arrivals.booking = none }
+}
 
 // Whether the cars that are marked to leave have their green already.
 pub fn Jam.are_leavers_moving(self) -> Bool {

@@ -1,3 +1,6 @@
+import ./tally
+import ./tunes { Tune }
+
 const middle = Spot { x: 540, y: 300 }
 
 type Frames = Int where 1 <= it <= 40
@@ -174,4 +177,29 @@ test "a jam of one note still flows, whether its cars are long or short" {
   }
 
   expect jam.cars.all(car => car.note == note)
+}
+
+test "a tune's band comes within four greens, and makes no calls" {
+  set_time_limit(2m)
+  var jam = Jam(each(1, 2))
+  needs = band.needs_of(Tune.all[each(0..Tune.all.size)].arrangement().cues)
+  jam.book(Booking { act: :songbook, needs })
+  expect jam.is_booked(:songbook)
+  for _ in 0..4 {
+    _ = next_to_join(edit jam, 1)
+    expect jam.calls().is_empty()
+    if band.lacks(needs, tally.take_stock(jam.cars)).is_empty() { return }
+  }
+
+  panic("the band hasn't come")
+}
+
+test "a band of 30 can be booked, and one of 31 leaves the last booking as it was" {
+  var jam = Jam(1)
+  jam.book(Booking { act: :songbook, needs: List.filled(24, 1) })
+  jam.book(Booking { act: :pedal, needs: [8] + List.filled(23, 1) })
+  jam.end_booking(:pedal)
+  expect jam.is_booked(:songbook) and not jam.is_booked(:pedal)
+  jam.book(Booking { act: :pedal, needs: [7] + List.filled(23, 1) })
+  expect jam.is_booked(:pedal) and not jam.is_booked(:songbook)
 }
