@@ -52,7 +52,7 @@ A keyboard made of gridlocked cars. Each car has one horn note, and the creeping
 - While a tune or a loop is booked and no call is waiting, each car that joins gets the note that's furthest short of its need, and the lowest on a tie. For this, marked cars count as gone already. If nothing is short, the district chooses. A booking makes no calls, and shows no "+".
 - One thing is booked at a time. Choosing another tune ends a tune's booking, closing a new loop ends a loop's, and a reload ends either. Playing, stopping and canceling don't.
 - A loop that needs more than 30 cars in all can't be booked. The pedal says so, and a tune's booking stands.
-- The pedal has its switch once it has a loop. While a new one is being recorded, the switch is still the old loop's.
+- The pedal's switch does nothing until there's a loop. While a new one is being recorded, it's still the old loop's.
 
 ### The layouts
 

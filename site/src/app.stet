@@ -20,7 +20,7 @@ claim never uses Jam.press except [street.press]
 claim never uses Speaker.start except [street.press]
 
 // Nothing else writes over the saved loop.
-claim never uses Storage.set except [looper.save_if_closed]
+claim never uses Storage.set except [looper.finish_if_closed]
 
 task keep_time {
   var last_frame = (await Window.next_frame()).floor()

@@ -6,7 +6,7 @@ import ./notes
 import ./pedal { Pedal }
 import ./phrase { Phrase }
 import ./riff { Riff, longest_loop }
-import ./roster { Lacks }
+import ./roster { Heading, Lacks }
 import ./sound
 import ./street
 
@@ -23,9 +23,10 @@ live needs = @kept_loop.map(band.needs_of_loop)
 fn load() -> Riff? { json.try_decode<Riff>(try Storage.get(:local, storage_key)) }
 
 // Only closing a loop saves it, or an older loop in this tab could replace another tab's newer one.
-fn save_if_closed(was_recording: Bool) {
+fn finish_if_closed(was_recording: Bool) {
   if was_recording and @state.mode is :playing(_) and @state.kept is some(closed) {
     @is_unsaved = not Storage.set(:local, storage_key, json.encode(closed))
+    street.end_booking(:pedal)
   }
 }
 
@@ -34,7 +35,7 @@ pub fn stomp() {
   sound.wake()
   was_recording = @state.mode is :recording(_)
   @state.stomp()
-  save_if_closed(was_recording)
+  finish_if_closed(was_recording)
 }
 
 pub fn arm() { @state.arm() }
@@ -46,7 +47,7 @@ pub fn hear_release(hand: Hand) { @state.release(hand) }
 pub fn advance(step: Step) {
   was_recording = @state.mode is :recording(_)
   due = @state.advance(step)
-  save_if_closed(was_recording)
+  finish_if_closed(was_recording)
   for press in due { _ = street.press(press) }
 }
 
@@ -60,7 +61,7 @@ live label = match @state.mode {
 
 pub view Looper() {
   <section id="looper" class="panel">
-    <h2>"Loop pedal"</h2>
+    <Heading title="Loop pedal" act={:pedal} needs={@needs}/>
     <div class="buttons">
       <button
         id="pedal"
@@ -106,7 +107,12 @@ pub view Looper() {
     }
     if @needs is some(needs) {
       <div class="roster">
-        if not @state.is_busy() { <Lacks needs={needs}/> }
+        if not @state.is_busy() {
+          if not band.can_book(needs) {
+            <p id="too-large">"Can't be booked: it needs {needs.sum()} cars, over {band.largest_band}."</p>
+          }
+          <Lacks needs={needs}/>
+        }
       </div>
     }
     if @is_unsaved {

@@ -1,9 +1,32 @@
 // What the songbook and the pedal both show of the band.
-import ./band { Needs }
+import ./band { Act, Booking, Needs }
 import ./street
 
 pub view Lacks(needs: Needs) {
   live lacking = band.lacks(needs, street.stocks)
 
   <p class="lacks" class.complete={@lacking.is_empty()}>{band.describe(@lacking)}</p>
+}
+
+// A panel's title, and its switch. `needs` is none while the panel has nothing to book.
+pub view Heading(title: Str, act: Act, needs: Needs?) {
+  <header>
+    <h2>{title}</h2>
+    <label>
+      <input
+        type="checkbox"
+        role="switch"
+        checked={street.gridlock.is_booked(act)}
+        aria-disabled={not (needs.map(band.can_book) else false)}
+        on.change={
+          if checked and needs is some(wanted) {
+            street.book(Booking { act, needs: wanted })
+          } else {
+            street.end_booking(act)
+          }
+        }
+      />
+      "Book the band"
+    </label>
+  </header>
 }

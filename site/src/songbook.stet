@@ -4,7 +4,7 @@ import ./band
 import ./driver { Press, Step }
 import ./notes { Note }
 import ./phrase { Phrase }
-import ./roster { Lacks }
+import ./roster { Heading, Lacks }
 import ./street
 import ./tunes { Tune }
 
@@ -57,11 +57,12 @@ live status = match @mode {
 
 pub view Songbook() {
   <section id="songbook" class="panel">
-    <h2>"Songbook"</h2>
+    <Heading title="Songbook" act={:songbook} needs={@needs}/>
     <select
       aria-label="Tune"
       value={@tune}
       on.change={
+        if value != @tune { street.end_booking(:songbook) }
         @tune = value
         begin(:idle)
       }

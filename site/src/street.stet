@@ -1,6 +1,7 @@
 // The state of the street, and the things that a player can do to it.
 import ./answer { Answer }
 import ./arrivals
+import ./band { Act, Booking }
 import ./bubbles { Bubbles }
 import ./districts { District }
 import ./driver { Hand, Press, Step }
@@ -54,6 +55,10 @@ pub fn release(hand: Hand) { @gridlock.release(hand) }
 pub fn call(note: Note) { @was_call_refused = not @gridlock.call(note) }
 
 pub fn cancel_calls() { @gridlock.cancel_calls() }
+
+pub fn book(booking: Booking) { @gridlock.book(booking) }
+
+pub fn end_booking(act: Act) { @gridlock.end_booking(act) }
 
 pub fn move_listener(spot: Spot) { @listener = spot }
 
