@@ -1,5 +1,7 @@
 // A button that explains the picture.
 import widgets/dialog
+import ./arrivals { most_calls }
+import ./band { largest_band }
 import ./car { Car }
 import ./driver { Driver, Press }
 import ./roads { Lane }
@@ -11,7 +13,8 @@ pub view Help() {
   <button class="ghost small" on.click={@is_open = true}>"How it works"</button>
   if @is_open {
     <dialog.Dialog aria-label="Rules of the road" on.close={@is_open = false}>
-      <h2>"Rules of the road"</h2>
+      // The focus starts here, or the dialog would open scrolled down to its button.
+      <h2 tabindex="-1" autofocus>"Rules of the road"</h2>
       <ul>
         <Rule>
           "A key goes to the rested car with that note that's nearest the pigeon, or else to one with "
@@ -27,6 +30,31 @@ pub view Help() {
           "A car with a green outline leaves at its next green light. A striped key has no car in either octave."
         </Rule>
       </ul>
+      <section>
+        <h2>"Calling a car"</h2>
+        <p>
+          "Click or touch a note on the strip, or press Shift with its key. Nobody honks, and neither "
+          "the pedal nor a lesson hears it. Each car that joins on a green takes the oldest call, "
+          "whatever the district. Up to {most_calls} calls can wait, and show on the strip as “+2”. "
+          "“Cancel the calls” drops them all."
+        </p>
+        <h2>"What a tune or a loop lacks"</h2>
+        <p>
+          "Each press ties up a car for the honk, the driver's rest and 0.15 seconds to spare. A tune "
+          "needs as many cars with a note as it ties up at once. Its bass counts, a loop runs on into "
+          "its next times round, and an octave won't do. It lacks what it needs beyond the cars present. "
+          "“Everyone's here” means that every note will be spot on, if the lights stay red, the drivers "
+          "begin rested, nothing else plays and the page runs smoothly."
+        </p>
+        <h2>"Booking the band"</h2>
+        <p>
+          "With “Book the band” on and no call waiting, each new car brings the note that's furthest "
+          "short, counting the outlined cars as gone. If nothing is short, the district chooses. One "
+          "thing is booked at a time. Choosing another tune ends a tune's booking, and closing a new "
+          "loop ends a loop's. A loop that needs more than {largest_band} cars can't be booked."
+        </p>
+        <p>"A reload drops the calls and the booking."</p>
+      </section>
       <button class="primary" on.click={@is_open = false}>"Back to the jam"</button>
     </dialog.Dialog>
   }
