@@ -17,8 +17,11 @@
 
 html, body { background: var(--night) }
 
-/* A panel that grows may bring a scroll bar, which mustn't push the keys aside. */
-html { scrollbar-gutter: stable }
+/* A panel that grows may bring a scroll bar, which mustn't push the keys aside. On a phone, the
+   page always scrolls. */
+@media (min-width: 601px) and (min-height: 501px) {
+  html { scrollbar-gutter: stable }
+}
 
 /* A note has the same color on its cars, its key and the strip, in both octaves. */
 .pitch-0 { --paint: #ff6161 }
