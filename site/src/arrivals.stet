@@ -31,12 +31,24 @@ pub spec fn are_in_order(cars: [Car], last_id: Int) -> Bool {
 
 spec fn is_fresh(car: Car) -> Bool { car.driver is :rested and not car.is_leaving }
 
+// Whether the cars that have joined since `was` took its oldest calls, one each and in order, and
+// the rest of its calls still wait.
+pub spec fn answers_calls(was: Arrivals, now: Arrivals, cars: [Car]) -> Bool {
+  answered = min(now.last_id - was.last_id, was.calls.size)
+  answered >= 0 and now.calls == was.calls[answered..] and every turn in 0..answered {
+    any car in cars {
+      car.id == was.last_id + 1 + turn and car.note == was.calls[turn]
+    }
+  }
+}
+
 pub fn Arrivals.new(seed: Int) -> Arrivals { Arrivals { dice: random.new(seed) } }
 
 // The jam that the page opens with. It has every white key, so that the first tune goes well.
 pub fn Arrivals.opening_jam(edit self) -> List<Car> {
   claim are_in_order(result, @last_id)
   claim every car in result { is_fresh(car) }
+  claim @calls.size <= old @calls.size and @booking == old @booking
 
   loop {
     var cars = List<Car>()
@@ -64,6 +76,12 @@ pub fn Arrivals.admit(edit self, edit cars: List<Car>, road: Road) {
   claim every at in old cars.size..cars.size { is_fresh(cars[at]) }
   claim if forecast.is_whole(old cars, road.other()) { forecast.is_whole(cars, road.other()) }
 
+  // They take the calls, and once there are none, what the band is short of.
+  claim answers_calls(old self, self, cars) and @booking == old @booking
+  claim every at in old cars.size + old @calls.size..cars.size {
+    if @booking is some(booking) { band.suits(booking.needs, cars[..at], cars[at].note) }
+  }
+
   for lane in road.lanes() {
     if @next_car(cars, lane) is some(car) { cars.push(car) }
   }
@@ -74,6 +92,17 @@ fn Arrivals.next_car(edit self, cars: [Car], lane: Lane) -> Car? {
     some(car) =>
       @last_id == old @last_id + 1 and car.id == @last_id and car.lane == lane and is_fresh(car)
     none => @last_id == old @last_id
+  }
+
+  claim @booking == old @booking
+  claim if result is some(car) and not old @calls.is_empty() {
+    car.note == old @calls[0] and @calls == (old @calls)[1..]
+  } else {
+    @calls == old @calls
+  }
+
+  claim if result is some(car) and old @calls.is_empty() and @booking is some(booking) {
+    band.suits(booking.needs, cars, car.note)
   }
 
   room = try traffic.room_in(cars, lane)

@@ -14,9 +14,39 @@ pub type Needs = List<Int> where it.size == notes.count
 
 fn tied_up_for(length: HonkLength) -> Int { length + driver.rest_after(length) + time_to_spare }
 
+// The claims spell out README.md's figures, so that a slip in a constant breaks them.
+pub spec fn ties_up(cue: Cue, moment: Int) -> Bool {
+  cue.at <= moment < cue.at + cue.length + (350 + cue.length / 2) + 150
+}
+
+spec fn at_once(cues: [Cue], moment: Int) -> Int { cues.count(cue => ties_up(cue, moment)) }
+
+pub spec fn tied_up(cues: [Cue], note: Note, moment: Int) -> Int {
+  cues.count(cue => cue.note == note and ties_up(cue, moment))
+}
+
 // What it takes to play these once through.
 pub fn needs_of(cues: [Cue]) -> Needs {
-  notes.all.map(note => most_at_once(cues.filter(cue => cue.note == note)))
+  claim every note: Note { is_most_tied_up(result[note], cues, note) }
+
+  notes.all.map(note => need_for(note, cues))
+}
+
+// It's enough at every moment, and at some moment there's none to spare.
+spec fn is_most_tied_up(most: Int, cues: [Cue], note: Note) -> Bool {
+  (every moment: Int { tied_up(cues, note, moment) <= most })
+    and any moment: Int { tied_up(cues, note, moment) == most }
+}
+
+fn need_for(note: Note, cues: [Cue]) -> Int {
+  claim is_most_tied_up(result, cues, note)
+
+  own = cues.filter(cue => cue.note == note)
+  prove every moment: Int { tied_up(cues, note, moment) == at_once(own, moment) } by {
+    counts_one_note(cues, note, moment)
+  }
+
+  most_at_once(own)
 }
 
 pub fn needs_of_loop(riff: Riff) -> Needs {
@@ -32,12 +62,57 @@ pub fn needs_of_loop(riff: Riff) -> Needs {
 
 // The busiest moment is that of some press. A car that's freed at that very moment can take it.
 fn most_at_once(cues: [Cue]) -> Int {
+  claim every moment: Int { at_once(cues, moment) <= result }
+  claim any moment: Int { at_once(cues, moment) == result }
+
   taken = cues.map(cue => cue.at).sorted()
   freed = cues.map(cue => cue.at + tied_up_for(cue.length)).sorted()
-  taken.map(moment => count_up_to(taken, moment) - count_up_to(freed, moment)).max() else 0
+  prove every moment: Int {
+    at_once(cues, moment)
+      == taken.count(time => time <= moment) - freed.count(time => time <= moment)
+  } by {
+    taken_less_freed(cues, moment)
+  }
+
+  counts = taken.map(moment => count_up_to(taken, moment) - count_up_to(freed, moment))
+  prove every at, count in counts { count == at_once(cues, taken[at]) }
+  most = counts.max() else 0
+  prove every cue in cues { taken.has(cue.at) and at_once(cues, cue.at) <= most }
+  prove every moment: Int { at_once(cues, moment) <= most } by { busiest_is_a_press(cues, moment) }
+  prove if cues.is_empty() { at_once(cues, 0) == most }
+  most
+}
+
+proof fn taken_less_freed(cues: [Cue], moment: Int) {
+  claim at_once(cues, moment)
+    == cues.map(cue => cue.at).count(time => time <= moment)
+      - cues.map(cue => cue.at + tied_up_for(cue.length)).count(time => time <= moment)
+}
+
+proof fn busiest_is_a_press(cues: [Cue], moment: Int) {
+  claim at_once(cues, moment) == 0
+    or any cue in cues { at_once(cues, moment) <= at_once(cues, cue.at) }
+
+  if cues.filter(cue => cue.at <= moment).max_by(cue => cue.at) is some(latest) {
+    prove every cue in cues {
+      if ties_up(cue, moment) { ties_up(cue, latest.at) }
+    }
+
+    prove at_once(cues, moment) <= at_once(cues, latest.at)
+  }
+}
+
+proof fn counts_one_note(cues: [Cue], note: Note, moment: Int) {
+  claim tied_up(cues, note, moment) == at_once(cues.filter(cue => cue.note == note), moment)
 }
 
 fn count_up_to(sorted_times: [Int], moment: Int) -> Int {
+  proved require every later, time in sorted_times {
+    every earlier in 0..later { sorted_times[earlier] <= time }
+  }
+
+  claim result == sorted_times.count(time => time <= moment)
+
   sorted_times.partition_point(time => time <= moment)
 }
 
@@ -64,10 +139,43 @@ pub const largest_band = 30
 
 pub fn can_book(needs: Needs) -> Bool { needs.sum() <= largest_band }
 
+spec fn shortfall(needs: Needs, cars: [Car], note: Note) -> Int {
+  needs[note] - cars.count(car => car.note == note and not car.is_leaving)
+}
+
+// Whether `note` is the furthest short of its need, and the lowest on a tie. If none is short, any
+// note suits.
+pub spec fn suits(needs: Needs, cars: [Car], note: Note) -> Bool {
+  short = shortfall(needs, cars, note)
+  every other: Note {
+    rival = shortfall(needs, cars, other)
+    rival <= 0 or short > rival or (short == rival and note <= other)
+  }
+}
+
+proof fn unmarked_are_the_rest(cars: [Car], note: Note) {
+  claim cars.count(car => car.note == note and not car.is_leaving)
+    == cars.count(car => car.note == note) - cars.count(car => car.note == note and car.is_leaving)
+}
+
 // The note that's furthest short of its need once the marked cars have gone, if any is short.
 pub fn most_wanted(needs: Needs, cars: [Car]) -> Note? {
+  claim (result is none) == every note: Note { shortfall(needs, cars, note) <= 0 }
+  claim if result is some(note) { suits(needs, cars, note) }
+
   var wanted: Note? = none, furthest = 0
-  for stock in tally.take_stock(cars) {
+  for at, stock in tally.take_stock(cars) {
+    invariant match wanted {
+      some(note) => note < at and furthest == shortfall(needs, cars, note) and furthest > 0
+      none => furthest == 0
+    }
+
+    invariant every done in 0..at {
+      rival = shortfall(needs, cars, done)
+      rival <= furthest and (if wanted is some(note) and done < note { rival < furthest })
+    }
+
+    proof unmarked_are_the_rest(cars, stock.note)
     short = needs[stock.note] - (stock.present - stock.leaving)
     if short > furthest {
       wanted = stock.note
@@ -76,4 +184,20 @@ pub fn most_wanted(needs: Needs, cars: [Car]) -> Note? {
   }
 
   wanted
+}
+
+// A note is listed just if it has fewer cars than it needs, and so "Everyone's here." is said just
+// if none has.
+pub proof fn lacks_what_is_not_present(needs: Needs, cars: [Car]) {
+  spec lacking = lacks(needs, tally.take_stock(cars))
+  claim every lack in lacking {
+    lack.cars > 0 and lack.cars == needs[lack.note] - cars.count(car => car.note == lack.note)
+  }
+
+  claim every note: Note {
+    needs[note] <= cars.count(car => car.note == note) or any lack in lacking { lack.note == note }
+  }
+
+  claim every later in 1..lacking.size { lacking[later - 1].note < lacking[later].note }
+  claim (describe(lacking) == "Everyone's here.") == lacking.is_empty()
 }

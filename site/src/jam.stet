@@ -1,6 +1,6 @@
 // The whole intersection. Only the methods here can change its cars, so the rules that they keep
 // hold whatever the page does.
-import ./arrivals { Arrivals, are_in_order, most_calls }
+import ./arrivals { Arrivals, answers_calls, are_in_order, most_calls }
 import ./band { Act, Booking }
 import ./car { Car, is_same_car }
 import ./casting
@@ -81,8 +81,23 @@ pub type Jam {
       @turn == old @turn
     }
   }
+  claim @arrivals.calls.size <= 12
+  // A call only goes when a car joins with its note, and each car that joins takes the oldest.
+  claim every method except [call, cancel_calls] { answers_calls(old @arrivals, @arrivals, @cars) }
+  claim if @arrivals.booking is some(booking) { booking.needs.sum() <= 30 }
+  claim every method except [book, end_booking] { @arrivals.booking == old @arrivals.booking }
+
+// Whether nothing has changed but what's to come.
+spec fn is_same_street(was: Jam, jam: Jam) -> Bool {
+  identical(jam.cars, was.cars)
+    and (jam.lights, jam.turn) == (was.lights, was.turn)
+    and jam.arrivals.last_id == was.arrivals.last_id
+    and jam.arrivals.district == was.arrivals.district
+}
 
 pub fn Jam.new(seed: Int) -> Jam {
+  claim result.arrivals.calls.is_empty() and result.arrivals.booking is none
+
   var arrivals = Arrivals(seed)
   var cars = arrivals.opening_jam()
   traffic.mark_leavers(edit cars, :avenue)
@@ -101,21 +116,41 @@ pub fn Jam.calls(self) -> [Note] { @arrivals.calls }
 
 // Returns false if too many calls are waiting already.
 pub fn Jam.call(edit self, note: Note) -> Bool {
+  claim result == (old @calls().size < 12)
+  claim @calls() == if result { old @calls() + [note] } else { old @calls() }
+  claim is_same_street(old self, self)
+
   if @arrivals.calls.size >= most_calls { return false }
   @arrivals.calls.push(note)
   true
 }
 
-pub fn Jam.cancel_calls(edit self) { @arrivals.calls.clear() }
+pub fn Jam.cancel_calls(edit self) {
+  claim @calls().is_empty() and is_same_street(old self, self)
+
+  @arrivals.calls.clear()
+}
 
 pub fn Jam.is_booked(self, act: Act) -> Bool { @arrivals.booking?.act == act }
 
 // This ends any other booking, unless the band is too large to book.
 pub fn Jam.book(edit self, booking: Booking) {
+  claim @arrivals.booking
+    == if booking.needs.sum() <= 30 { some(booking) } else { old @arrivals.booking }
+  claim is_same_street(old self, self)
+
   if band.can_book(booking.needs) { @arrivals.booking = booking }
 }
 
 pub fn Jam.end_booking(edit self, act: Act) {
+  claim if old @arrivals.booking is some(booking) and booking.act != act {
+    @arrivals.booking == booking
+  } else {
+    @arrivals.booking is none
+  }
+
+  claim is_same_street(old self, self)
+
   if @is_booked(act) { @arrivals.booking = none }
 }
 

@@ -109,7 +109,9 @@ pub view Looper() {
       <div class="roster">
         if not @state.is_busy() {
           if not band.can_book(needs) {
-            <p id="too-large">"Can't be booked: it needs {needs.sum()} cars, over {band.largest_band}."</p>
+            <p id="too-large">
+              "Can't be booked: it needs {needs.sum()} cars, over {band.largest_band}."
+            </p>
           }
           <Lacks needs={needs}/>
         }
