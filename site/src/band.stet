@@ -49,15 +49,101 @@ fn need_for(note: Note, cues: [Cue]) -> Int {
   most_at_once(own)
 }
 
+// The cars that are tied up at a moment, if a loop goes round this many times.
+pub spec fn tied_up_by_loop(riff: Riff, rounds: Int, note: Note, moment: Int) -> Int {
+  if rounds <= 0 { return 0 }
+  tied_up_by_loop(riff, rounds - 1, note, moment)
+    + tied_up(riff.cues, note, moment - (rounds - 1) * riff.length)
+}
+
 pub fn needs_of_loop(riff: Riff) -> Needs {
-  // Once the first time round has no car tied up, each time round is like the one before.
-  rounds = tied_up_for(driver.longest_honk).ceil_div(riff.length) + 1
-  var cues = List<Cue>()
-  for round in 0..rounds {
-    for cue in riff.cues { cues.push(Cue { ..cue, at: cue.at + round * riff.length }) }
+  // It's enough however long the loop plays, and at some moment there's none to spare.
+  claim every note: Note, rounds: Int, moment: Int {
+    tied_up_by_loop(riff, rounds, note, moment) <= result[note]
   }
 
-  needs_of(cues)
+  claim every note: Note {
+    any rounds: Int, moment: Int { tied_up_by_loop(riff, rounds, note, moment) == result[note] }
+  }
+
+  // Once the first time round has no car tied up, each time round is like the one before.
+  enough = tied_up_for(driver.longest_honk).ceil_div(riff.length) + 1
+  var cues = List<Cue>()
+  for round in 0..enough {
+    invariant every note: Note, moment: Int {
+      tied_up(cues, note, moment) == tied_up_by_loop(riff, round, note, moment)
+    }
+
+    cues += delayed(riff.cues, round * riff.length)
+  }
+
+  needs = needs_of(cues)
+  prove every note: Note, rounds: Int, moment: Int {
+    tied_up_by_loop(riff, rounds, note, moment) <= needs[note]
+  } by {
+    later_rounds_add_nothing(riff, enough, needs[note], rounds, note, moment)
+  }
+
+  needs
+}
+
+fn delayed(cues: [Cue], delay: Int) -> List<Cue> {
+  claim every note: Note, moment: Int {
+    tied_up(result, note, moment) == tied_up(cues, note, moment - delay)
+  }
+
+  cues.map(cue => Cue { ..cue, at: cue.at + delay })
+}
+
+proof fn later_rounds_add_nothing(
+  riff: Riff,
+  enough: Int,
+  most: Int,
+  rounds: Int,
+  note: Note,
+  moment: Int,
+) {
+  require (enough - 1) * riff.length >= 6500
+  require every other: Int { tied_up_by_loop(riff, enough, note, other) <= most }
+  claim tied_up_by_loop(riff, rounds, note, moment) <= most
+
+  if rounds <= enough {
+    more_rounds_tie_up_more(riff, rounds, enough, note, moment)
+    return
+  }
+
+  // Either the last time round hasn't begun, or the first is over.
+  cues_are_within(riff)
+  if moment < (rounds - 1) * riff.length {
+    prove tied_up(riff.cues, note, moment - (rounds - 1) * riff.length) == 0
+    later_rounds_add_nothing(riff, enough, most, rounds - 1, note, moment)
+  } else {
+    prove moment >= 6500 + riff.length
+    prove tied_up(riff.cues, note, moment) == 0
+    first_round_apart(riff, rounds, note, moment)
+    later_rounds_add_nothing(riff, enough, most, rounds - 1, note, moment - riff.length)
+  }
+}
+
+proof fn cues_are_within(riff: Riff) {
+  claim every cue in riff.cues { 0 <= cue.at < riff.length }
+}
+
+proof fn more_rounds_tie_up_more(riff: Riff, fewer: Int, more: Int, note: Note, moment: Int) {
+  require fewer <= more
+  decreases more - fewer
+  claim tied_up_by_loop(riff, fewer, note, moment) <= tied_up_by_loop(riff, more, note, moment)
+
+  if fewer < more { more_rounds_tie_up_more(riff, fewer, more - 1, note, moment) }
+}
+
+proof fn first_round_apart(riff: Riff, rounds: Int, note: Note, moment: Int) {
+  require rounds >= 1
+  claim tied_up_by_loop(riff, rounds, note, moment)
+    == tied_up(riff.cues, note, moment)
+      + tied_up_by_loop(riff, rounds - 1, note, moment - riff.length)
+
+  if rounds > 1 { first_round_apart(riff, rounds - 1, note, moment) }
 }
 
 // The busiest moment is that of some press. A car that's freed at that very moment can take it.
