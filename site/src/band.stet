@@ -42,9 +42,7 @@ fn need_for(note: Note, cues: [Cue]) -> Int {
   claim is_most_tied_up(result, cues, note)
 
   own = cues.filter(cue => cue.note == note)
-  prove every moment: Int { tied_up(cues, note, moment) == at_once(own, moment) } by {
-    counts_one_note(cues, note, moment)
-  }
+  prove every moment: Int { tied_up(cues, note, moment) == at_once(own, moment) }
 
   most_at_once(own)
 }
@@ -115,10 +113,8 @@ proof fn later_rounds_add_nothing(
   // Either the last time round hasn't begun, or the first is over.
   cues_are_within(riff)
   if moment < (rounds - 1) * riff.length {
-    prove tied_up(riff.cues, note, moment - (rounds - 1) * riff.length) == 0
     later_rounds_add_nothing(riff, enough, most, rounds - 1, note, moment)
   } else {
-    prove moment >= 6500 + riff.length
     prove tied_up(riff.cues, note, moment) == 0
     first_round_apart(riff, rounds, note, moment)
     later_rounds_add_nothing(riff, enough, most, rounds - 1, note, moment - riff.length)
@@ -165,7 +161,6 @@ fn most_at_once(cues: [Cue]) -> Int {
   most = counts.max() else 0
   prove every cue in cues { taken.has(cue.at) and at_once(cues, cue.at) <= most }
   prove every moment: Int { at_once(cues, moment) <= most } by { busiest_is_a_press(cues, moment) }
-  prove if cues.is_empty() { at_once(cues, 0) == most }
   most
 }
 
@@ -183,13 +178,7 @@ proof fn busiest_is_a_press(cues: [Cue], moment: Int) {
     prove every cue in cues {
       if ties_up(cue, moment) { ties_up(cue, latest.at) }
     }
-
-    prove at_once(cues, moment) <= at_once(cues, latest.at)
   }
-}
-
-proof fn counts_one_note(cues: [Cue], note: Note, moment: Int) {
-  claim tied_up(cues, note, moment) == at_once(cues.filter(cue => cue.note == note), moment)
 }
 
 fn count_up_to(sorted_times: [Int], moment: Int) -> Int {
@@ -239,11 +228,6 @@ pub spec fn suits(needs: Needs, cars: [Car], note: Note) -> Bool {
   }
 }
 
-proof fn unmarked_are_the_rest(cars: [Car], note: Note) {
-  claim cars.count(car => car.note == note and not car.is_leaving)
-    == cars.count(car => car.note == note) - cars.count(car => car.note == note and car.is_leaving)
-}
-
 // The note that's furthest short of its need once the marked cars have gone, if any is short.
 pub fn most_wanted(needs: Needs, cars: [Car]) -> Note? {
   claim (result is none) == every note: Note { shortfall(needs, cars, note) <= 0 }
@@ -261,7 +245,6 @@ pub fn most_wanted(needs: Needs, cars: [Car]) -> Note? {
       rival <= furthest and (if wanted is some(note) and done < note { rival < furthest })
     }
 
-    proof unmarked_are_the_rest(cars, stock.note)
     short = needs[stock.note] - (stock.present - stock.leaving)
     if short > furthest {
       wanted = stock.note

@@ -124,13 +124,10 @@ proof fn keeps_up_throughout(cars: [Car], events: [Event]) {
 
   last = events.last() else return
   before = events[..events.size - 1]
-  prove has_enough(cars, cues_in(before))
   keeps_up_throughout(cars, before)
   match last {
     :frame(step) => frame_keeps_up(cars_after(cars, before), cues_in(before), time_in(before), step)
     :press(cue, listener, choice) => {
-      same_notes_same_counts(cars, cars_after(cars, before), cue.note)
-      has_enough_at(cars, cues_in(events), cue.note, time_in(before) - 1)
       someone_is_rested(cars_after(cars, before), cues_in(before), time_in(before), cue)
       if choice is some(at) {
         press_keeps_up(cars_after(cars, before), cues_in(before), time_in(before), cue, at)
@@ -139,25 +136,9 @@ proof fn keeps_up_throughout(cars: [Car], events: [Event]) {
   }
 }
 
-proof fn has_enough_at(cars: [Car], cues: [Cue], note: Note, moment: Int) {
-  require has_enough(cars, cues)
-  claim tied_up(cues, note, moment) <= on_hand(cars, note)
-}
-
-proof fn same_notes_same_counts(was: [Car], cars: [Car], note: Note) {
-  require has_same_notes(was, cars)
-  claim on_hand(cars, note) == on_hand(was, note)
-}
-
 proof fn frame_keeps_up(cars: [Car], played: [Cue], now: Int, step: QuickStep) {
   require keeps_up(cars, played, now)
   claim keeps_up(aged(cars, step), played, now + step)
-
-  prove every note: Note, wait: Int {
-    if wait >= 0 {
-      busy(aged(cars, step), note, wait) <= busy(cars, note, wait + step)
-    }
-  }
 }
 
 proof fn someone_is_rested(cars: [Car], played: [Cue], now: Int, cue: Cue) {
@@ -167,7 +148,6 @@ proof fn someone_is_rested(cars: [Car], played: [Cue], now: Int, cue: Cue) {
   claim any car in cars { casting.can_play(car, cue.note) }
 
   prove tied_up(played, cue.note, now) <= tied_up(played, cue.note, now - 1)
-  prove busy(cars, cue.note, 0) < on_hand(cars, cue.note)
 }
 
 proof fn press_keeps_up(cars: [Car], played: [Cue], now: Int, cue: Cue, at: Int) {
