@@ -4,7 +4,16 @@ import ./tunes { Tune }
 const middle = Spot { x: 540, y: 300 }
 
 type Frames = Int where 1 <= it <= 40
-type Move = hold(Note) | let_go(Note) | lean_on_leavers | change_lights | wait(Frames, Step)
+
+type Move =
+  | hold(Note)
+  | let_go(Note)
+  | lean_on_leavers
+  | change_lights
+  | wait(Frames, Step)
+  | call(Note)
+  | cancel_calls
+  | book(Tune)
 
 fn ids(cars: [Car]) -> List<Int> { cars.map(car => car.id) }
 
@@ -113,6 +122,10 @@ test "however it's played, cars never collide and the green comes to an end" (
         }
       }
       :change_lights => jam.change_lights()
+      :call(note) => _ = jam.call(note)
+      :cancel_calls => jam.cancel_calls()
+      :book(tune) =>
+        jam.book(Booking { act: :songbook, needs: band.needs_of(tune.arrangement().cues) })
       :wait(frames, step) => for _ in 0..frames { jam.advance(step) }
     }
 

@@ -106,6 +106,10 @@ test "nothing else that the player does disturbs a held note, or one of the loop
   tab.type("New cars come from", "The park (pentatonic)")
   tab.type("Tune", "Ode to Joy")
   tab.click("Teach me")
+  tab.press("shift+z")
+  tab.click("Call A4")
+  tab.click(css("#looper [role=switch]"))
+  tab.click("Cancel the calls")
   tab.type("Volume", "50")
   tab.press_in(css(".stage"), "left")
   wait(2s)
