@@ -93,55 +93,6 @@ fn delayed(cues: [Cue], delay: Int) -> List<Cue> {
   cues.map(cue => Cue { ..cue, at: cue.at + delay })
 }
 
-proof fn later_rounds_add_nothing(
-  riff: Riff,
-  enough: Int,
-  most: Int,
-  rounds: Int,
-  note: Note,
-  moment: Int,
-) {
-  require (enough - 1) * riff.length >= 6500
-  require every other: Int { tied_up_by_loop(riff, enough, note, other) <= most }
-  claim tied_up_by_loop(riff, rounds, note, moment) <= most
-
-  if rounds <= enough {
-    more_rounds_tie_up_more(riff, rounds, enough, note, moment)
-    return
-  }
-
-  // Either the last time round hasn't begun, or the first is over.
-  cues_are_within(riff)
-  if moment < (rounds - 1) * riff.length {
-    later_rounds_add_nothing(riff, enough, most, rounds - 1, note, moment)
-  } else {
-    prove tied_up(riff.cues, note, moment) == 0
-    first_round_apart(riff, rounds, note, moment)
-    later_rounds_add_nothing(riff, enough, most, rounds - 1, note, moment - riff.length)
-  }
-}
-
-proof fn cues_are_within(riff: Riff) {
-  claim every cue in riff.cues { 0 <= cue.at < riff.length }
-}
-
-proof fn more_rounds_tie_up_more(riff: Riff, fewer: Int, more: Int, note: Note, moment: Int) {
-  require fewer <= more
-  decreases more - fewer
-  claim tied_up_by_loop(riff, fewer, note, moment) <= tied_up_by_loop(riff, more, note, moment)
-
-  if fewer < more { more_rounds_tie_up_more(riff, fewer, more - 1, note, moment) }
-}
-
-proof fn first_round_apart(riff: Riff, rounds: Int, note: Note, moment: Int) {
-  require rounds >= 1
-  claim tied_up_by_loop(riff, rounds, note, moment)
-    == tied_up(riff.cues, note, moment)
-      + tied_up_by_loop(riff, rounds - 1, note, moment - riff.length)
-
-  if rounds > 1 { first_round_apart(riff, rounds - 1, note, moment) }
-}
-
 // The busiest moment is that of some press. A car that's freed at that very moment can take it.
 fn most_at_once(cues: [Cue]) -> Int {
   claim every moment: Int { at_once(cues, moment) <= result }
@@ -162,23 +113,6 @@ fn most_at_once(cues: [Cue]) -> Int {
   prove every cue in cues { taken.has(cue.at) and at_once(cues, cue.at) <= most }
   prove every moment: Int { at_once(cues, moment) <= most } by { busiest_is_a_press(cues, moment) }
   most
-}
-
-proof fn taken_less_freed(cues: [Cue], moment: Int) {
-  claim at_once(cues, moment)
-    == cues.map(cue => cue.at).count(time => time <= moment)
-      - cues.map(cue => cue.at + tied_up_for(cue.length)).count(time => time <= moment)
-}
-
-proof fn busiest_is_a_press(cues: [Cue], moment: Int) {
-  claim at_once(cues, moment) == 0
-    or any cue in cues { at_once(cues, moment) <= at_once(cues, cue.at) }
-
-  if cues.filter(cue => cue.at <= moment).max_by(cue => cue.at) is some(latest) {
-    prove every cue in cues {
-      if ties_up(cue, moment) { ties_up(cue, latest.at) }
-    }
-  }
 }
 
 fn count_up_to(sorted_times: [Int], moment: Int) -> Int {
@@ -269,4 +203,72 @@ pub proof fn lacks_what_is_not_present(needs: Needs, cars: [Car]) {
 
   claim every later in 1..lacking.size { lacking[later - 1].note < lacking[later].note }
   claim (describe(lacking) == "Everyone's here.") == lacking.is_empty()
+}
+
+// The rest are lemmas for the needs.
+
+proof fn taken_less_freed(cues: [Cue], moment: Int) {
+  claim at_once(cues, moment)
+    == cues.map(cue => cue.at).count(time => time <= moment)
+      - cues.map(cue => cue.at + tied_up_for(cue.length)).count(time => time <= moment)
+}
+
+proof fn busiest_is_a_press(cues: [Cue], moment: Int) {
+  claim at_once(cues, moment) == 0
+    or any cue in cues { at_once(cues, moment) <= at_once(cues, cue.at) }
+
+  if cues.filter(cue => cue.at <= moment).max_by(cue => cue.at) is some(latest) {
+    prove every cue in cues {
+      if ties_up(cue, moment) { ties_up(cue, latest.at) }
+    }
+  }
+}
+
+proof fn later_rounds_add_nothing(
+  riff: Riff,
+  enough: Int,
+  most: Int,
+  rounds: Int,
+  note: Note,
+  moment: Int,
+) {
+  require (enough - 1) * riff.length >= 6500
+  require every other: Int { tied_up_by_loop(riff, enough, note, other) <= most }
+  claim tied_up_by_loop(riff, rounds, note, moment) <= most
+
+  if rounds <= enough {
+    more_rounds_tie_up_more(riff, rounds, enough, note, moment)
+    return
+  }
+
+  // Either the last time round hasn't begun, or the first is over.
+  cues_are_within(riff)
+  if moment < (rounds - 1) * riff.length {
+    later_rounds_add_nothing(riff, enough, most, rounds - 1, note, moment)
+  } else {
+    prove tied_up(riff.cues, note, moment) == 0
+    first_round_apart(riff, rounds, note, moment)
+    later_rounds_add_nothing(riff, enough, most, rounds - 1, note, moment - riff.length)
+  }
+}
+
+proof fn cues_are_within(riff: Riff) {
+  claim every cue in riff.cues { 0 <= cue.at < riff.length }
+}
+
+proof fn more_rounds_tie_up_more(riff: Riff, fewer: Int, more: Int, note: Note, moment: Int) {
+  require fewer <= more
+  decreases more - fewer
+  claim tied_up_by_loop(riff, fewer, note, moment) <= tied_up_by_loop(riff, more, note, moment)
+
+  if fewer < more { more_rounds_tie_up_more(riff, fewer, more - 1, note, moment) }
+}
+
+proof fn first_round_apart(riff: Riff, rounds: Int, note: Note, moment: Int) {
+  require rounds >= 1
+  claim tied_up_by_loop(riff, rounds, note, moment)
+    == tied_up(riff.cues, note, moment)
+      + tied_up_by_loop(riff, rounds - 1, note, moment - riff.length)
+
+  if rounds > 1 { first_round_apart(riff, rounds - 1, note, moment) }
 }
