@@ -3,7 +3,7 @@ main {
   display: grid;
   grid-template:
     "title instrument" auto
-    "controls instrument" 1fr / 290px minmax(0, max(640px, (100dvh - 308px) * 1.8));
+    "controls instrument" 1fr / 290px minmax(0, max(640px, (100dvh - 310px) * 1.8));
   gap: 10px 16px;
   justify-content: center;
   padding: 14px;

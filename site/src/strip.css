@@ -5,7 +5,7 @@ p { margin: 0; font-size: 0.85rem; line-height: 1.05 }
 b { color: var(--go); font-weight: 600 }
 
 /* So is this, which has room for twelve calls and a refusal. */
-.calls { display: flex; gap: 10px; align-items: center; justify-content: space-between; height: 30px; margin: 2px 0 4px }
+.calls { display: flex; gap: 10px; align-items: center; justify-content: space-between; height: 30px; margin: 4px 0 }
 .calls b { color: var(--amber) }
 .calls strong { color: #ff8b98; font-weight: 600; white-space: nowrap }
 .offer { color: var(--dim) }
