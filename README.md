@@ -37,7 +37,7 @@ A keyboard made of gridlocked cars. Each car has one horn note, and the creeping
 ### Calling a car
 
 - **Each accepted call brings exactly one car with its note, in the order called,** unless you cancel the calls or reload. Each car that joins takes the oldest call, whatever the district, and is then like any other.
-- **Calling and booking change only which new cars come.** They never change a car that's here, the lights, or the cars marked to leave.
+- **Calling and booking change only which new cars come.** They never change a car that's here, the lights, or the cars marked to leave. Low notes come in longer vehicles, so fewer may fit, and a green still lasts until its new cars have pulled up.
 - A call isn't a key press. Nobody honks, and neither the pedal nor "Teach me" hears it. A held key calls once, and Shift doesn't disturb a note that's already held. A cell calls as the finger or the button lifts, so scrolling from it calls nobody.
 - Up to 12 calls wait. The strip shows a note's as "+2", and a line above it lists them in order. A 13th is refused, and the line says why until there's room again. "Cancel the calls" drops all that are waiting.
 
@@ -56,7 +56,7 @@ A keyboard made of gridlocked cars. Each car has one horn note, and the creeping
 
 ### The layouts
 
-No key or cell moves as the calls, or what's lacking, change. At 1366 by 700, the street, the strip and the keys show together.
+No key or cell moves as the calls, or what's lacking, change. At 1366 by 700, the street, the strip and the keys show together, and stay put while the controls beside them scroll. What's lacking has two lines in the songbook and four in the pedal, and a longer list scrolls there.
 
 On a phone that's held sideways, the whole street, the strip's counts, losses and calls, the line of calls, all 24 keys, "Change the lights" and "Cancel the calls" show together, with white keys at least 36 pixels wide. The title and the other controls are a scroll down, and nothing scrolls sideways. Turning the phone keeps the jam and the loop. This layout is for any landscape window of up to 1000 by 500, and its keys are that wide from 544 pixels across. The strip leaves out its pips there.
 
@@ -73,10 +73,15 @@ On a phone that's held sideways, the whole street, the strip's counts, losses an
 | Nothing loses a loop, except closing a new one. | No method of the pedal changes its loop, except one that ends a recording and plays the new loop. That takes a stomp, or 20 seconds. (`Pedal`) Any recording makes a loop that passes the test for a saved one (`Recording.so_far`), and any loop reads back from its JSON. (`riff.reads_back`) The compiler checks that only one function writes to storage. (app.stet) | That the loop has the notes that were played. That it's saved just as it closes, and loaded as the page opens. Which saves count as damaged. That the buttons and keys call the right methods, and that none swaps the pedal for another. |
 | A stopped loop presses no key, and never starts by itself. | A new pedal is stopped. It returns presses only while it's playing, and only a stomp starts a stopped loop, from its beginning. (`Pedal` and its methods) | That only P and the button stomp. That a playing loop presses its keys on time. |
 | No bubble hides a car's note or another bubble. | The boxes that are set aside for bubbles are inside the picture, and overlap neither each other nor the 25 units round any car's place. A box never moves, and a honk always gets one if there are no others. (bubbles.stet) | That a bubble is drawn within its box, and a note within those 25 units. That a bubble points to its car, takes the nearest free place, and lasts just as long as its honk. |
+| Each accepted call brings exactly one car with its note, in the order called. | A call is accepted just if fewer than 12 are waiting, and goes last. Unless they're canceled, a call only goes as a car joins with its note, and each car that joins takes the oldest. A new jam has none. (`Jam` and its methods) | That cars do keep joining. That a click, a touch or Shift makes one call and no press, that only the button cancels, and that the strip and the line show the calls. |
+| Calling and booking change only which new cars come. | Calling, canceling, booking and ending a booking leave every car, mark and light as it was. (`Jam`'s methods) The rules above about cars and marks hold whatever is called or booked. | That their controls do nothing else. |
+| What a tune or a loop lacks. | A note's need is exactly the most presses that tie up its cars at one moment, however many times a loop goes round. What's lacking is each need beyond the cars present, from low to high, and the text is "Everyone's here." just if there's none. (band.stet) | The wording of the list, and that each panel shows it for its own tune or loop. |
+| "Everyone's here" means that every note will be spot on. | In a model of a red light, which uses the real drivers and the jam's rule for a press, each press gets a car with its own note. That's if the drivers begin rested, no frame is over 0.05 seconds, each press is made within 0.05 seconds after its time, and the needs cover all of the presses. (rehearsal.stet) | That the page follows that model, so that a tune or a loop makes each of its presses once, in the frame that it falls due. |
+| A booking brings the note that's furthest short. | While no call waits and some note is short, each car that's let in has the note that's furthest short, counting only unmarked cars, and the lowest on a tie. (`Arrivals.admit`) There's at most one booking, of at most 30 cars, and one that's refused changes nothing. (`Jam`) | That the district chooses when nothing is short. Which controls make and end a booking. That a tune's band is soon all there. |
 
 The proofs are about calls that return, and those of `street.press` also rely on Stet's experimental model of a page. Their time is the game's, which moves a frame at a time, by at most 0.1 seconds. So a honk or a rest can be out by a frame, and below ten frames a second the whole game slows down. The sound has a clock of its own, by which a horn lasts at least 0.13 seconds and at most 4.5, so the shortest can outlast its car's honk by up to a frame. The ranges of a note, a lane's number, a spot and a honk's length are in their types, and are checked at run time wherever the compiler hasn't proved them.
 
-That cars never collide is only tested, as are the lights' timer, which cars arrive, the songbook and the layouts. A phone is only simulated, by Chromium.
+That cars never collide is only tested, as are the lights' timer, which cars a district sends, the songbook and the layouts. A phone is only simulated, by Chromium.
 
 **The sound** is tested by test/listen.mjs. It plays the built page in Chromium, renders the audio to memory, and measures the samples. It checks the pitch of all eight kinds of car and the tones of five, left and right, distance, when a horn starts and stops, even if it's the first or the frames are uneven, the volume, that a chord of over 30 horns doesn't clip, and that a saved loop is heard only once it's started. It uses one fixed jam and no real audio device, and can't tell whether the horns sound good.
 
@@ -84,8 +89,8 @@ That cars never collide is only tested, as are the lights' timer, which cars arr
 
 The page is all in site/src. Start with jam.stet, whose methods are the only way that the page can change a car.
 
-- **Rules,** with no vars or views: jam, casting, traffic, forecast, arrivals, tally, driver, car, roads, notes, districts, horn, answer, phrase, tunes, pedal, riff and bubbles.
+- **Rules,** with no vars or views: jam, casting, traffic, forecast, arrivals, tally, driver, car, roads, notes, districts, horn, answer, phrase, tunes, pedal, riff, band, rehearsal and bubbles.
 - **State and sound:** street, player, sound and speaker.
-- **Views:** app lays out the page. stage draws the street from scenery, vehicle, bodywork, honk and pigeon. The controls are keyboard, strip, signals, songbook, looper and help.
+- **Views:** app lays out the page. stage draws the street from scenery, vehicle, bodywork, honk and pigeon. The controls are keyboard, strip, signals, songbook, looper, roster and help.
 
-The page uses Stet's look, icons and dialog. It leaves out widgets/shortcuts, because a note needs its key's release as well as its press, and goes by the key's place and not its letter. The same handler reads L and P. It leaves out widgets/floating for the bubbles, because that keeps one box in the window, and not clear of others. It uses `Storage` and not a slot, because a slot follows other tabs. The loop is saved under the key "loop", and saved/ records its type.
+The page uses Stet's look, icons and dialog. It leaves out widgets/shortcuts, because a note needs its key's release as well as its press, and goes by the key's place and not its letter. The same handler reads L and P. It leaves out widgets/floating for the bubbles, because that keeps one box in the window, and not clear of others. It leaves out widgets/toasts for a refused call, because on a phone a toast would cover the keys or the street. It uses `Storage` and not a slot, because a slot follows other tabs. The loop is saved under the key "loop", and saved/ records its type.
