@@ -11,6 +11,7 @@ A keyboard made of gridlocked cars. Each car has one horn note, and the creeping
 - **Play** two octaves by mouse or touch, or with the rows from Z to M and from Q to U. The black keys are on the rows above those.
 - **Move the pigeon** by clicking the street, and then with the arrow keys if you like. "Nearest" is measured from it, and so is the stereo, so try headphones.
 - **Change the lights** with L, or leave them on their timer. The roads take turns, and a green lets the front two cars out of each lane. Choose where the new cars come from, and the jam drifts into that district's scale.
+- **New jam** replaces every car at once, so you needn't wait for the drift.
 - **The strip** above the keys counts the cars that have each note, and marks in green those that the next green takes. While those cars are driving off, it shows the ones that haven't yet gone.
 - **Call a car** by clicking its note's cell on the strip, or with Shift and its key.
 - **The songbook** has the jam attempt a tune, or teaches it to you a key at a time.
@@ -45,7 +46,7 @@ A keyboard made of gridlocked cars. Each car has one horn note, and the creeping
 
 - Each press ties up a car for the honk, the driver's rest and 0.15 seconds to spare. For each note, a tune or a loop *needs* the most cars that are tied up at once. A tune's bass counts, a loop runs on into its next times round, and an octave is no substitute.
 - It *lacks* what it needs beyond the cars present, whether or not they're busy or marked to leave. Calls that are waiting don't count. The songbook always shows this, and the pedal does while its loop is playing or stopped.
-- **"Everyone's here" means that every note will be spot on,** if the lights stay red, the drivers begin rested, nothing else plays, and no frame takes over 0.05 seconds.
+- **"Everyone's here" means that every note will be spot on,** if the lights stay red, the jam isn't replaced, the drivers begin rested, nothing else plays, and no frame takes over 0.05 seconds.
 
 ### Booking the band
 
@@ -54,9 +55,19 @@ A keyboard made of gridlocked cars. Each car has one horn note, and the creeping
 - A loop that needs more than 30 cars in all can't be booked. The pedal says so, and a tune's booking stands.
 - The pedal's switch does nothing until there's a loop. While a new one is being recorded, it's still the old loop's.
 
+### A new jam
+
+- "New jam" fills the lanes with new, rested cars. It begins at a red light, with Brass Avenue next and 10 seconds on the timer. The district, the timer's switch, the booking, the pigeon, the volume, the songbook and the pedal are kept.
+- **It waits until nobody is honking,** because a car never leaves in the middle of a honk. The caption says so, the old jam plays on meanwhile, and more clicks add nothing.
+- A tune or a loop may leave it no gap. So once it has waited 4 seconds, they pause while the last honks end, and then carry on from there in the new jam. A recording never pauses, and your own keys always play.
+- Its cars take the waiting calls first, then the booking's notes, and then the district's. So it needn't have every white key. Reed Street is filled first, which keeps the first cars that you called clear of the first green.
+- Its six marked cars count as gone for a booking, so the band is made up from the rest.
+- **It never changes or loses the loop, and never starts a stopped one.**
+- **The strip's counts, the forecast and what's lacking are always those of the cars in the picture.**
+
 ### The layouts
 
-No key or cell moves as the calls, or what's lacking, change. At 1366 by 700, the street, the strip and the keys show together, and stay put while the controls beside them scroll. What's lacking has two lines in the songbook and four in the pedal, and a longer list scrolls there.
+No key or cell moves as the calls, or what's lacking, change. At 1366 by 700, the street, the strip and the keys show together, and stay put while the controls beside them scroll. What's lacking has two lines in the songbook and four in the pedal, and a longer list scrolls there. No line of those lists, or of the forecast, breaks between a note and its "×2". "New jam" shows without scrolling at that size.
 
 On a phone that's held sideways, the whole street, the strip's counts, losses and calls, the line of calls, all 24 keys, "Change the lights" and "Cancel the calls" show together, with white keys at least 36 pixels wide. The title and the other controls are a scroll down, and nothing scrolls sideways. Turning the phone keeps the jam and the loop. This layout is for any landscape window of up to 1000 by 500, and its keys are that wide from 544 pixels across. The strip leaves out its pips there.
 
