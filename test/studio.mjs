@@ -92,8 +92,7 @@ class Page {
   constructor(send) { this.send = send }
 
   async load(url, seconds) {
-    const screen = { width: 1280, height: 800, deviceScaleFactor: 1, mobile: false }
-    await this.send("Emulation.setDeviceMetricsOverride", screen)
+    await this.resize(1280, 800)
     await this.send("Page.enable")
     const source = callOf(installTape, [sampleRate, seconds])
     await this.send("Page.addScriptToEvaluateOnNewDocument", { source })
@@ -106,6 +105,11 @@ class Page {
     })
 
     await this.wait(0.3)
+  }
+
+  resize(width, height) {
+    const screen = { width, height, deviceScaleFactor: 1, mobile: false }
+    return this.send("Emulation.setDeviceMetricsOverride", screen)
   }
 
   // Calls a function in the page.

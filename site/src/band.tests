@@ -29,11 +29,11 @@ fn needs_of_tune(tune: Tune) -> Needs { needs_of(tune.arrangement().cues) }
 
 test "an empty street lacks all that a tune needs" {
   expect lacking_among([], needs_of_tune(:fifth))
-    == "Lacks D3, D♯3, G3 ×3, G♯3 ×3, C4, D4, D♯4 ×3, F4 ×3 and G4 ×3."
+    == "Lacks D3, D♯3, G3\u{a0}×3, G♯3\u{a0}×3, C4, D4, D♯4\u{a0}×3, F4\u{a0}×3 and G4\u{a0}×3."
   expect lacking_among([], needs_of_tune(:king))
-    == "Lacks C3, C♯3, D3, D♯3 ×2, F3 ×2, F♯3 ×2, G3 ×2, A♯3 and C4."
+    == "Lacks C3, C♯3, D3, D♯3\u{a0}×2, F3\u{a0}×2, F♯3\u{a0}×2, G3\u{a0}×2, A♯3 and C4."
   expect lacking_among([], needs_of_tune(:saints))
-    == "Lacks C3 ×2, E3, F3, G3, A3 ×2, B3, C4 ×2, D4 ×2, E4 ×2, F4 ×2 and G4 ×3."
+    == "Lacks C3\u{a0}×2, E3, F3, G3, A3\u{a0}×2, B3, C4\u{a0}×2, D4\u{a0}×2, E4\u{a0}×2, F4\u{a0}×2 and G4\u{a0}×3."
 }
 
 test "a car that's busy or marked counts, and an octave doesn't" {
@@ -41,7 +41,7 @@ test "a car that's busy or marked counts, and an octave doesn't" {
   var cars = cars_with(horns_for(needs).filter(note => note is not 3 | 8) + [8, 20, 20, 20, 20, 20])
   cars[0].is_leaving = true
   cars[1].driver = :calming(100, 415)
-  expect lacking_among(cars, needs) == "Lacks D♯3 and G♯3 ×2."
+  expect lacking_among(cars, needs) == "Lacks D♯3 and G♯3\u{a0}×2."
   expect lacking_among(cars + cars_with([8, 8]), needs) == "Lacks D♯3."
   expect lacking_among(cars + cars_with([3, 8, 8]), needs) == "Everyone's here."
 }

@@ -38,9 +38,9 @@ fn describe_loss(stock: Stock) -> Text {
   "{times(stock.note, stock.leaving)}{warning}"
 }
 
-// Gives "C3", or "C3 ×2".
+// Gives "C3", or "C3 ×2" with a space that no line breaks at.
 pub fn times(note: Note, cars: Int) -> Text {
-  if cars > 1 { "{notes.name(note)} ×{cars}" } else { notes.name(note) }
+  if cars > 1 { "{notes.name(note)}\u{a0}×{cars}" } else { notes.name(note) }
 }
 
 // Gives "A, B and C", or none if there are no items.

@@ -18,9 +18,9 @@ test "the forecast names each note that goes, and warns of the last of its kind"
     (19, true), (0, true), (0, false), (0, true), (12, false), (4, true), (4, false),
   ]))
   expect stocks[0] == Stock { note: 0, present: 3, leaving: 2 }
-  expect describe_losses(stocks) == "C3 ×2, E3 and G4 (your last)"
+  expect describe_losses(stocks) == "C3\u{a0}×2, E3 and G4 (your last)"
 }
 
-expect describe_losses(take_stock(cars_of([(1, true), (1, true)]))) == "C♯3 ×2 (your last)"
+expect describe_losses(take_stock(cars_of([(1, true), (1, true)]))) == "C♯3\u{a0}×2 (your last)"
 expect describe_losses(take_stock([])) == "nothing"
 expect not take_stock([]).any(stock => stock.is_last_call())
