@@ -46,18 +46,38 @@ pub fn Arrivals.new(seed: Int) -> Arrivals { Arrivals { dice: random.new(seed) }
 
 // The jam that the page opens with. It has every white key, so that the first tune goes well.
 pub fn Arrivals.opening_jam(edit self) -> List<Car> {
-  claim are_in_order(result, @last_id)
-  claim every car in result { is_fresh(car) }
+  claim are_in_order(result, @last_id) and forecast.is_whole(result, :avenue)
+  claim every car in result { car.driver is :rested }
   claim @calls.size <= old @calls.size and @booking == old @booking
 
   loop {
-    var cars = List<Car>()
-    for lane in Road.avenue.lanes() + Road.street.lanes() {
-      while @next_car(cars, lane) is some(car) { cars.push(Car { ..car, nose: car.goal }) }
-    }
-
+    cars = @fill_lanes(:avenue)
     if has_every_white_key(cars) { return cars }
   }
+}
+
+// A whole jam that waits for the avenue's green, starting with the lanes of `first`. Cars are
+// marked as they're placed, so that a booking doesn't count on those that are about to leave.
+pub fn Arrivals.fill_lanes(edit self, first: Road) -> List<Car> {
+  claim are_in_order(result, @last_id) and forecast.is_whole(result, :avenue)
+  claim every car in result { car.id > old @last_id and car.driver is :rested }
+
+  // Their notes are chosen as `admit` chooses them.
+  claim answers_calls(old self, self, result)
+  claim @booking == old @booking and @district == old @district
+  claim every at in old @calls.size..result.size {
+    if @booking is some(booking) { band.suits(booking.needs, result[..at], result[at].note) }
+  }
+
+  var cars = List<Car>()
+  for lane in first.lanes() + first.other().lanes() {
+    while @next_car(cars, lane) is some(car) {
+      is_leaving = lane.road == :avenue and traffic.would_be_in_front(cars, lane)
+      cars.push(Car { ..car, nose: car.goal, is_leaving })
+    }
+  }
+
+  cars
 }
 
 fn has_every_white_key(cars: [Car]) -> Bool {

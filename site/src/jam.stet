@@ -31,8 +31,9 @@ pub type Jam {
       car.id > old @arrivals.last_id or any was in old @cars { is_same_car(was, car) }
     }
   }
-  // A car only goes if it was marked, its road has the green, and it isn't honking.
-  claim every method {
+  // Short of a new jam, a car only goes if it was marked, its road has the green, and it isn't
+  // honking.
+  claim every method except [renew] {
     every was in old @cars {
       (was.is_leaving
           and old @lights is :green
@@ -41,7 +42,7 @@ pub type Jam {
         or any car in @cars { car.id == was.id }
     }
   }
-  // Nothing moves a honking car. Only time and a hand that lets go can change its honk.
+  // Nothing moves or removes a honking car. Only time and a hand that lets go can change its honk.
   claim every method {
     every was in old @cars {
       was.driver is not :honking(_, _)
@@ -66,13 +67,13 @@ pub type Jam {
     }
   }
   // Once it's a road's turn, it's too late to mark any more of its cars.
-  claim every method {
+  claim every method except [renew] {
     every car in @cars {
       if car.is_leaving and car.lane.road == old @turn { forecast.is_marked(old @cars, car.id) }
     }
   }
   // The turn passes just as a green ends, and by then that green has taken all of its cars.
-  claim every method {
+  claim every method except [renew] {
     if old @lights is :green and @lights is :red(_) {
       @turn != old @turn and every car in @cars {
         if car.lane.road == old @turn { not forecast.is_marked(old @cars, car.id) }
@@ -99,9 +100,28 @@ pub fn Jam.new(seed: Int) -> Jam {
   claim result.arrivals.calls.is_empty() and result.arrivals.booking is none
 
   var arrivals = Arrivals(seed)
-  var cars = arrivals.opening_jam()
-  traffic.mark_leavers(edit cars, :avenue)
+  cars = arrivals.opening_jam()
   Jam { cars, arrivals }
+}
+
+// Replaces every car. It returns false while any is honking, since that car mustn't leave.
+pub fn Jam.renew(edit self) -> Bool {
+  claim result == every car in old @cars { car.driver is not :honking(_, _) }
+  claim result or identical(self, old self)
+  claim @district() == old @district()
+  claim if result {
+    @lights == :red(10_000) and @turn == :avenue and every car in @cars {
+      car.driver is :rested and every was in old @cars { was.id != car.id }
+    }
+  }
+
+  if @cars.any(car => car.is_honking()) { return false }
+
+  // Calls are answered first, and on the street they're clear of the first green.
+  @cars = @arrivals.fill_lanes(:street)
+  @turn = :avenue
+  @lights = :red(red_time)
+  true
 }
 
 pub fn Jam.district(self) -> District { @arrivals.district }

@@ -14,6 +14,7 @@ type Move =
   | call(Note)
   | cancel_calls
   | book(Tune)
+  | renew
 
 fn ids(cars: [Car]) -> List<Int> { cars.map(car => car.id) }
 
@@ -126,6 +127,7 @@ test "however it's played, cars never collide and the green comes to an end" (
       :cancel_calls => jam.cancel_calls()
       :book(tune) =>
         jam.book(Booking { act: :songbook, needs: band.needs_of(tune.arrangement().cues) })
+      :renew => _ = jam.renew()
       :wait(frames, step) => for _ in 0..frames { jam.advance(step) }
     }
 
@@ -215,4 +217,68 @@ test "a band of 30 can be booked, and one of 31 leaves the last booking as it wa
   expect jam.is_booked(:songbook) and not jam.is_booked(:pedal)
   jam.book(Booking { act: :pedal, needs: [7] + List.filled(23, 1) })
   expect jam.is_booked(:pedal) and not jam.is_booked(:songbook)
+}
+
+// The jam is orderly, no lane has room for another car, and nobody stands in the crossing.
+fn expect_filled(jam: Jam) {
+  expect_orderly(jam)
+  for lane in Road.avenue.lanes() + Road.street.lanes() {
+    last = jam.cars.last_where(car => car.lane == lane) else panic("a lane is empty")
+    expect last.tail() < 61.0
+  }
+
+  for car in jam.cars {
+    expect car.nose <= car.lane.road.stop_line() or car.tail() >= car.lane.road.far_curb()
+  }
+}
+
+test "a new jam fills the lanes from the district, at any point of a red or a green" {
+  var jam = Jam(each(1, 2, 3))
+  jam.set_district(:park)
+  for frames in [0, 5, 30, 130] {
+    before = ids(jam.cars)
+    for _ in 0..frames {
+      jam.change_lights()
+      jam.advance(100)
+    }
+
+    expect jam.renew() and jam.lights == :red(10_000) and jam.turn == :avenue
+    expect_filled(jam)
+    expect jam.cars.all(car => not before.has(car.id) and car.note % 12 is 0 | 2 | 4 | 7 | 9)
+    expect jam.cars.count(car => car.is_leaving) == 6
+  }
+}
+
+test "a new jam is refused while a car is honking, but not while its driver calms down" {
+  var jam = Jam(1)
+  _ = jam.press(Press { note: 12, length: 200 }, middle)
+  jam.advance(100)
+  before = copy jam.cars
+  expect not jam.renew() and jam.cars == before
+  jam.advance(100)
+  expect not jam.cars.all(car => car.is_rested())
+  expect jam.renew() and jam.cars.all(car => car.is_rested())
+}
+
+test "a new jam answers each waiting call once, in order, with cars that aren't about to leave" {
+  var jam = Jam(each(1, 2, 3))
+  jam.set_district(:suburbs)
+  called: List<Note> = [1, 22, 1, 1, 3, 6, 8, 10, 13, 15, 18, 20]
+  for note in called { expect jam.call(note) }
+  expect jam.renew() and jam.calls().is_empty()
+  expect jam.cars[..12].map(car => car.note) == called
+  expect not jam.cars[12..].any(car => notes.is_sharp(car.note))
+  expect not jam.cars[..9].any(car => car.is_leaving)
+}
+
+test "a new jam has all of a tune's band, even without its marked cars" (seed: u16) {
+  var jam = Jam(seed)
+  jam.set_district(:park)
+  for tune in Tune.all {
+    needs = band.needs_of(tune.arrangement().cues)
+    jam.book(Booking { act: :songbook, needs })
+    expect jam.renew() and jam.is_booked(:songbook)
+    expect_filled(jam)
+    expect band.lacks(needs, tally.take_stock(jam.cars.filter(car => not car.is_leaving))) == []
+  }
 }

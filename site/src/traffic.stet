@@ -92,6 +92,11 @@ pub fn mark_leavers(edit cars: List<Car>, road: Road) {
   }
 }
 
+// Whether a car that joined the lane now would be one of those that its next green takes.
+pub fn would_be_in_front(cars: [Car], lane: Lane) -> Bool {
+  cars.count(car => car.lane == lane) < leavers_per_lane
+}
+
 // Whether `count` is the number of cars in the lane, where 2 stands for two or more.
 spec fn is_count_up_to_two(count: Int, cars: [Car], lane: Lane) -> Bool {
   has_one = any car in cars { car.lane == lane }
