@@ -121,6 +121,26 @@ test "twelve calls and a refusal fit with all the rest, and move no key or cell"
   }
 }
 
+test "“New jam” is beside its label, shows at 1366 by 700, and moves no key or cell" {
+  set_time_limit(3m)
+  tab = open_tab("/")
+  (width, height) = each((1366, 700), (390, 800), (667, 375))
+  tab.resize(width, height)
+  (button, select) = (tab.bounding_box("New jam"), tab.bounding_box("New cars come from"))
+  expect is_within(button, tab.bounding_box(css(".source"))) and not button.overlaps(select)
+  if width == 1366 { expect is_on_screen(button, width, height) }
+
+  tab.focus("New jam")
+  (before, front) = (tab.bounding_boxes(css(".key, .strip li")), drawn_cars(tab)[0])
+  tab.key_down("q")
+  tab.click("New jam")
+  expect tab.bounding_boxes(css(".key, .strip li")) == before
+  tab.key_up("q")
+  wait(300ms)
+  expect tab.count(css("#{front.id}")) == 0
+  expect tab.bounding_boxes(css(".key, .strip li")) == before
+}
+
 test "turning the phone keeps the jam and the loop" {
   set_time_limit(3m)
   tab = open_tab("/")

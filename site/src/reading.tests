@@ -1,6 +1,7 @@
 // Helpers that read the page back, as a player would see and hear it.
 import test_tabs { BrowserTab, css, open_tab }
 import ./horn { Blast }
+import ./notes
 import ./speaker { Speaker }
 
 pub data DrawnCar { id: Text, note: Text, x: F64, y: F64 }
@@ -37,6 +38,21 @@ pub fn by_distance(tab: BrowserTab, note: Str, x: F64, y: F64) -> List<DrawnCar>
 pub fn joined(tab: BrowserTab, opening: [DrawnCar]) -> List<Text> {
   stayed = tab.count(css(opening.map(car => "#{car.id}").join(", ")))
   tab.texts(css(".car .roundel"))[stayed..]
+}
+
+// Counts the roofs in the picture, and compares that with every figure on the strip.
+pub fn expect_strip_matches_picture(tab: BrowserTab) {
+  roofs = tab.texts(css(".car .roundel"))
+  marked = tab.texts(css(".car.leaving .roundel"))
+  for note in notes.all {
+    present = roofs.count(roof => roof == notes.name(note))
+    leaving = marked.count(roof => roof == notes.name(note))
+    cell = "#stock-{note}"
+    expect tab.texts(css("{cell} .count")) == ["{present}"]
+    expect tab.texts(css("{cell} .loss")).join("") == (if leaving > 0 { "−{leaving}" } else { "" })
+    expect tab.count(css("{cell} i")) == present and tab.count(css("{cell} i.leaving")) == leaving
+    expect (tab.count(css("{cell}.last-call")) == 1) == (0 < leaving and leaving == present)
+  }
 }
 
 // Only C major comes, and only when the lights are changed by hand.

@@ -10,6 +10,16 @@
 
 button[aria-disabled=true] { opacity: 0.5; cursor: default }
 
+/* The button shares the label's line, so that the select keeps the width that its names need. */
+.source { --row: 24px; position: relative }
+.source label { gap: 3px }
+.source span { line-height: var(--row) }
+.source button { position: absolute; top: 0; right: 0; height: var(--row); min-height: 0; padding: 0 10px; font-size: 0.78rem }
+.waiting { border-color: var(--amber); color: var(--amber) }
+@media (pointer: coarse) {
+  .source { --row: 36px }
+}
+
 #lights { --lamp: var(--stop); display: flex; gap: 10px; align-items: center; font-variant-numeric: tabular-nums }
 #lights.green { --lamp: var(--go) }
 #lights::before {
@@ -24,7 +34,7 @@ button[aria-disabled=true] { opacity: 0.5; cursor: default }
 
 /* These two leave their panel, for their areas of the page's grid beside the street. */
 @media (orientation: landscape) and (max-width: 1000px) and (max-height: 500px) {
-  #lights, button { position: absolute; inset: 0 }
+  #lights, .primary { position: absolute; inset: 0 }
   #lights { grid-area: status }
-  button { grid-area: change; height: auto; min-height: 0; padding: 0 4px; line-height: 1.1; white-space: normal }
+  .primary { grid-area: change; height: auto; min-height: 0; padding: 0 4px; line-height: 1.1; white-space: normal }
 }

@@ -49,11 +49,16 @@ pub view LightControls() {
       />
       "Change them on a timer"
     </label>
-    <label>
-      "New cars come from"
-      <select value={street.gridlock.district()} on.change={street.set_district(value)}>
-        for district in District.all { <option value={district.name}>{district.title}</option> }
-      </select>
-    </label>
+    <div class="source">
+      <label>
+        <span>"New cars come from"</span>
+        <select value={street.gridlock.district()} on.change={street.set_district(value)}>
+          for district in District.all { <option value={district.name}>{district.title}</option> }
+        </select>
+      </label>
+      <button class.waiting={street.wants_new_jam} on.click={street.ask_for_new_jam()}>
+        "New jam"
+      </button>
+    </div>
   </section>
 }

@@ -19,6 +19,7 @@ pub var is_on_timer = true
 pub var latest: Answer? = none
 pub var speech = Bubbles()
 var was_call_refused = false
+pub var wants_new_jam = false
 
 pub live stocks = tally.take_stock(@gridlock.cars)
 pub live calls: List<Note> = @gridlock.calls()
@@ -68,9 +69,13 @@ pub fn set_district(district: District) { @gridlock.set_district(district) }
 
 pub fn set_timer(is_on: Bool) { @is_on_timer = is_on }
 
+// It comes as soon as nobody is honking, which is often at once.
+pub fn ask_for_new_jam() { @wants_new_jam = not @gridlock.renew() }
+
 pub fn advance(step: Step) {
   if @is_on_timer { @gridlock.run_timer(step) }
   @gridlock.advance(step)
+  if @wants_new_jam { ask_for_new_jam() }
   still_honking = @honking.map(car => car.id)
   sound.keep_only(still_honking)
   @speech.keep_only(still_honking)

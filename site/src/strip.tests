@@ -1,23 +1,10 @@
 import test_tabs { BrowserTab, becomes_true, css, open_blank_tab, open_tab, wait }
-import ./reading { Eavesdropper, drawn_cars, honking, joined, open_in_the_suburbs }
+import ./reading {
+  Eavesdropper, drawn_cars, expect_strip_matches_picture, honking, joined, open_in_the_suburbs,
+}
 import ./speaker { Speaker }
 
 with test_tabs, Speaker = Eavesdropper {}
-
-// Counts the roofs in the picture, and compares that with every figure on the strip.
-fn expect_strip_matches_picture(tab: BrowserTab) {
-  roofs = tab.texts(css(".car .roundel"))
-  marked = tab.texts(css(".car.leaving .roundel"))
-  for note in notes.all {
-    present = roofs.count(roof => roof == notes.name(note))
-    leaving = marked.count(roof => roof == notes.name(note))
-    cell = "#stock-{note}"
-    expect tab.texts(css("{cell} .count")) == ["{present}"]
-    expect tab.texts(css("{cell} .loss")).join("") == (if leaving > 0 { "−{leaving}" } else { "" })
-    expect tab.count(css("{cell} i")) == present and tab.count(css("{cell} i.leaving")) == leaving
-    expect (tab.count(css("{cell}.last-call")) == 1) == (0 < leaving and leaving == present)
-  }
-}
 
 test "the strip matches the picture all through a green on each road" {
   set_time_limit(5m)
