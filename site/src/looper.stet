@@ -45,6 +45,7 @@ pub fn hear_press(press: Press) { @state.press(press) }
 pub fn hear_release(hand: Hand) { @state.release(hand) }
 
 pub fn advance(step: Step) {
+  if street.is_hushing and @state.mode is :playing(_) { return }
   was_recording = @state.mode is :recording(_)
   due = @state.advance(step)
   finish_if_closed(was_recording)

@@ -31,6 +31,7 @@ fn begin(take next: Mode) {
 }
 
 pub fn advance(step: Step) {
+  if street.is_hushing { return }
   due: List<Press> = if edit @mode is :listening(playing) { playing.play(step) } else { [] }
   for press in due {
     played = street.press(press)

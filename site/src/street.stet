@@ -19,7 +19,9 @@ pub var is_on_timer = true
 pub var latest: Answer? = none
 pub var speech = Bubbles()
 var was_call_refused = false
-pub var wants_new_jam = false
+
+// How long a new jam has been waiting for the honks to end, in milliseconds.
+var new_jam_wait: Int? = none
 
 pub live stocks = tally.take_stock(@gridlock.cars)
 pub live calls: List<Note> = @gridlock.calls()
@@ -31,6 +33,12 @@ pub live sounding = @honking.filter_map(car => car.driver.answering())
 
 // A refusal is only worth explaining until there's room for another call.
 pub live is_refusing = @was_call_refused and @calls.size == arrivals.most_calls
+
+pub live wants_new_jam = @new_jam_wait is not none
+
+// By now, only later presses are keeping a new jam waiting. A tune or a loop could do that for
+// ever, so they pause until it comes.
+pub live is_hushing = @new_jam_wait is some(waited) and waited >= driver.longest_honk
 
 pub fn press(key: Press) -> Answer {
   // The jam gets this press just once.
@@ -70,12 +78,16 @@ pub fn set_district(district: District) { @gridlock.set_district(district) }
 pub fn set_timer(is_on: Bool) { @is_on_timer = is_on }
 
 // It comes as soon as nobody is honking, which is often at once.
-pub fn ask_for_new_jam() { @wants_new_jam = not @gridlock.renew() }
+pub fn ask_for_new_jam() { renew_or_wait(@new_jam_wait else 0) }
+
+fn renew_or_wait(waited: Int) {
+  @new_jam_wait = if @gridlock.renew() { none } else { waited }
+}
 
 pub fn advance(step: Step) {
   if @is_on_timer { @gridlock.run_timer(step) }
   @gridlock.advance(step)
-  if @wants_new_jam { ask_for_new_jam() }
+  if @new_jam_wait is some(waited) { renew_or_wait(waited + step) }
   still_honking = @honking.map(car => car.id)
   sound.keep_only(still_honking)
   @speech.keep_only(still_honking)

@@ -179,3 +179,62 @@ test "a tune plays on through a new jam, in time and with no note lost" {
   expect still_here(tab, before) == 0 and tab.is_visible("Listen")
   expect tab.is_visible("32 spot on, 0 an octave off, 0 lost in traffic.")
 }
+
+// Each note of this loop lasts until after the next has begun: C4, G4 and E4, a second apart.
+const loop_with_no_gap = `{"length":3000,"cues":[{"at":0,"note":12,"length":1500},`
+  + `{"at":1000,"note":19,"length":2500},{"at":2000,"note":16,"length":130}]}`
+
+test "a loop with no gap pauses after four seconds, and carries on in the new jam" {
+  set_time_limit(3m)
+  tab = open_in_the_suburbs()
+  tab.store(:local, "loop", loop_with_no_gap)
+  reload(tab)
+  tab.click("Change them on a timer")
+  tab.click(css("#looper [role=switch]"))
+  before = drawn_cars(tab)
+  tab.press("p")
+  wait(500ms)
+
+  // The second click doesn't put off the pause.
+  for _ in 0..2 {
+    tab.click("New jam")
+    wait(2s)
+  }
+
+  // The G4 that began at 4 seconds runs its length, and the E4 that's due at 5 waits for it.
+  expect Speaker.start.calls.size == 5
+  wait(2s)
+  expect drawn_cars(tab) == before and honking(tab) == ["G4"] and Speaker.start.calls.size == 5
+  wait(100ms)
+  expect still_here(tab, before) == 0 and honking(tab) == []
+  wait(600ms)
+  expect honking(tab) == ["E4"] and Speaker.start.calls.size == 6
+  expect tab.is_visible("Stop the loop") and tab.stored(:local, "loop") == loop_with_no_gap
+}
+
+test "while the player keeps a new jam waiting, a tune pauses but keys and a recording don't" {
+  set_time_limit(3m)
+  tab = open_in_the_suburbs()
+  before = drawn_cars(tab)
+  tab.press("p")
+  tab.key_down("m")
+  tab.type("Tune", "The Mountain King")
+  tab.click("Listen")
+  tab.click("New jam")
+  wait(3s)
+  tab.key_down("u")
+  wait(2s)
+  review = tab.texts(css("#review"))
+  tab.key_down("y")
+  wait(1s)
+  expect honking(tab) == ["A4", "B4"] and tab.texts(css("#review")) == review
+  expect still_here(tab, before) == before.size
+
+  for key in ["m", "u", "y"] { tab.key_up(key) }
+  wait(1s)
+  expect still_here(tab, before) == 0 and tab.texts(css("#review")) != review
+  tab.click("Loop it")
+  expect tab.attribute(css(".roll"), "viewBox") == "0 0 7001 30"
+  expect tab.attribute(css(".roll .pitch-9"), "x") == "5000"
+  expect tab.attribute(css(".roll .pitch-9"), "width") == "1000"
+}
