@@ -24,13 +24,18 @@ test "a key that's let go while the help is open doesn't stick" {
   expect honking(tab) == [] and not tab.is_visible("Back to the jam")
 }
 
-test "the help explains calls and bookings, and opens at its top on a small screen" {
+test "the help explains calls, bookings and a new jam, and opens at its top on a small screen" {
   set_time_limit(3m)
   tab = open_tab("/")
   tab.resize(667, 375)
   tab.click("How it works")
-  expect tab.texts(css("dialog h2")).map(title => title.lower_ascii())
-    == ["rules of the road", "calling a car", "what a tune or a loop lacks", "booking the band"]
+  expect tab.texts(css("dialog h2")).map(title => title.lower_ascii()) == [
+    "rules of the road",
+    "calling a car",
+    "what a tune or a loop lacks",
+    "booking the band",
+    "a new jam",
+  ]
   expect is_on_screen(tab.bounding_boxes(css("dialog h2"))[0], 667, 375)
   tab.click("Back to the jam")
   expect tab.is_focused("How it works")

@@ -54,6 +54,12 @@ pub view Help() {
           "loop ends a loop's. A loop that needs more than {largest_band} cars can't be booked."
         </p>
         <p>"A reload drops the calls and the booking."</p>
+        <h2>"A new jam"</h2>
+        <p>
+          "“New jam” replaces every car and starts again at a red light. The new cars bring your calls, "
+          "then your band, and then the district's notes. It waits until nobody is honking, and a tune "
+          "or a loop that leaves no gap for four seconds pauses to let it in."
+        </p>
       </section>
       <button class="primary" on.click={@is_open = false}>"Back to the jam"</button>
     </dialog.Dialog>
