@@ -19,6 +19,9 @@ with Speaker = WebAudio {}
 claim never uses Jam.press except [street.press]
 claim never uses Speaker.start except [street.press]
 
+// Only this function replaces all the cars.
+claim never uses Jam.renew except [street.renew_or_wait]
+
 // Nothing else writes over the saved loop.
 claim never uses Storage.set except [looper.finish_if_closed]
 

@@ -42,6 +42,13 @@ pub spec fn answers_calls(was: Arrivals, now: Arrivals, cars: [Car]) -> Bool {
   }
 }
 
+// Whether each car of a new jam that had no call to take has what the band was then shortest of.
+spec fn follows_booking(was: Arrivals, cars: [Car]) -> Bool {
+  every at in was.calls.size..cars.size {
+    if was.booking is some(booking) { band.suits(booking.needs, cars[..at], cars[at].note) }
+  }
+}
+
 pub fn Arrivals.new(seed: Int) -> Arrivals { Arrivals { dice: random.new(seed) } }
 
 // The jam that the page opens with. It has every white key, so that the first tune goes well.
@@ -65,15 +72,20 @@ pub fn Arrivals.fill_lanes(edit self, first: Road) -> List<Car> {
   // Their notes are chosen as `admit` chooses them.
   claim answers_calls(old self, self, result)
   claim @booking == old @booking and @district == old @district
-  claim every at in old @calls.size..result.size {
-    if @booking is some(booking) { band.suits(booking.needs, result[..at], result[at].note) }
-  }
+  claim follows_booking(old self, result)
 
   var cars = List<Car>()
   for lane in first.lanes() + first.other().lanes() {
+    invariant forecast.is_whole(cars, :avenue) and follows_booking(old self, cars)
+    invariant @last_id == old @last_id + cars.size
+
     while @next_car(cars, lane) is some(car) {
-      is_leaving = lane.road == :avenue and traffic.would_be_in_front(cars, lane)
-      cars.push(Car { ..car, nose: car.goal, is_leaving })
+      invariant forecast.is_whole(cars, :avenue) and follows_booking(old self, cars)
+      invariant @last_id == old @last_id + cars.size
+
+      spec before = cars
+      traffic.park(edit cars, car)
+      proof still_follows_booking(old self, before, cars[before.size])
     }
   }
 
@@ -157,4 +169,15 @@ fn Arrivals.pick_note(edit self, cars: [Car]) -> Note {
   })
 
   notes.all[@dice.weighted(weights) else panic("every district has some notes")]
+}
+
+proof fn still_follows_booking(was: Arrivals, cars: [Car], car: Car) {
+  require follows_booking(was, cars)
+  require if cars.size >= was.calls.size and was.booking is some(booking) {
+    band.suits(booking.needs, cars, car.note)
+  }
+
+  claim follows_booking(was, cars + [car])
+
+  prove every at in 0..=cars.size { identical((cars + [car])[..at], cars[..at]) }
 }

@@ -8,6 +8,7 @@ import ./driver { Hand, Press, Step }
 import ./horn { Blast }
 import ./jam { Jam }
 import ./notes { Note }
+import ./pedal { Pedal }
 import ./roads { Spot }
 import ./sound
 import ./speaker { Speaker }
@@ -81,6 +82,12 @@ pub fn set_timer(is_on: Bool) { @is_on_timer = is_on }
 pub fn ask_for_new_jam() { renew_or_wait(@new_jam_wait else 0) }
 
 fn renew_or_wait(waited: Int) {
+  // These are all that can start a stopped loop, or replace the one that's kept or saved.
+  claim never uses Pedal.stomp
+  claim never uses Pedal.advance
+  claim never uses Pedal.new
+  claim never uses Storage.set
+
   @new_jam_wait = if @gridlock.renew() { none } else { waited }
 }
 

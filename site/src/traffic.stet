@@ -92,9 +92,24 @@ pub fn mark_leavers(edit cars: List<Car>, road: Road) {
   }
 }
 
-// Whether a car that joined the lane now would be one of those that its next green takes.
-pub fn would_be_in_front(cars: [Car], lane: Lane) -> Bool {
-  cars.count(car => car.lane == lane) < leavers_per_lane
+// Puts a car straight in its place at the back of its lane, and marks it if the avenue's next green
+// would take it.
+pub fn park(edit cars: List<Car>, car: Car) {
+  proved require every later, other in cars {
+    other.id < car.id and every earlier in 0..later { cars[earlier].id < other.id }
+  }
+
+  proved require forecast.is_whole(cars, :avenue)
+  claim forecast.is_whole(cars, :avenue)
+  claim identical(
+    cars,
+    old cars + [Car { ..car, nose: car.goal, is_leaving: cars[old cars.size].is_leaving }],
+  )
+
+  ahead = cars.count(other => other.lane == car.lane)
+  prove (ahead >= 2) == forecast.has_two_ahead(cars, car)
+  is_leaving = car.lane.road == :avenue and ahead < leavers_per_lane
+  cars.push(Car { ..car, nose: car.goal, is_leaving })
 }
 
 // Whether `count` is the number of cars in the lane, where 2 stands for two or more.
