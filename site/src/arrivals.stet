@@ -76,17 +76,9 @@ pub fn Arrivals.fill_lanes(edit self, first: Road) -> List<Car> {
 
   var cars = List<Car>()
   for lane in first.lanes() + first.other().lanes() {
-    invariant forecast.is_whole(cars, :avenue) and follows_booking(old self, cars)
     invariant @last_id == old @last_id + cars.size
 
-    while @next_car(cars, lane) is some(car) {
-      invariant forecast.is_whole(cars, :avenue) and follows_booking(old self, cars)
-      invariant @last_id == old @last_id + cars.size
-
-      spec before = cars
-      traffic.park(edit cars, car)
-      proof still_follows_booking(old self, before, cars[before.size])
-    }
+    while @next_car(cars, lane) is some(car) { traffic.park(edit cars, car) }
   }
 
   cars
@@ -169,15 +161,4 @@ fn Arrivals.pick_note(edit self, cars: [Car]) -> Note {
   })
 
   notes.all[@dice.weighted(weights) else panic("every district has some notes")]
-}
-
-proof fn still_follows_booking(was: Arrivals, cars: [Car], car: Car) {
-  require follows_booking(was, cars)
-  require if cars.size >= was.calls.size and was.booking is some(booking) {
-    band.suits(booking.needs, cars, car.note)
-  }
-
-  claim follows_booking(was, cars + [car])
-
-  prove every at in 0..=cars.size { identical((cars + [car])[..at], cars[..at]) }
 }

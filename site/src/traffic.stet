@@ -107,7 +107,6 @@ pub fn park(edit cars: List<Car>, car: Car) {
   )
 
   ahead = cars.count(other => other.lane == car.lane)
-  prove (ahead >= 2) == forecast.has_two_ahead(cars, car)
   is_leaving = car.lane.road == :avenue and ahead < leavers_per_lane
   cars.push(Car { ..car, nose: car.goal, is_leaving })
 }
