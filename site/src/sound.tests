@@ -68,8 +68,10 @@ test "with a tune, a loop and the player all at once, just the honking cars are 
   tab.set_frame_rate(10)
   for key in ["p", "t", "z", "p", "l"] { tab.press(key) }
   tab.click("Listen")
-  for _ in 0..20 {
+  asks_for_new_jams = each(false, true)
+  for round in 0..20 {
     tab.press("b")
+    if asks_for_new_jams and round % 5 == 2 { tab.click("New jam") }
     wait(300ms)
     stopped = Speaker.stop.calls.map(call => call.args.car)
     var heard = Speaker.start.calls.map(call => call.args.car)
