@@ -3,7 +3,7 @@
 A keyboard made of gridlocked cars. Each car has one horn note, and the creeping traffic keeps changing which notes you have. The page synthesizes all of its sound. It's written in Stet, whose pages are experimental, and has only been tried in Chromium.
 
     stet run --watch    # serves it at http://127.0.0.1:8080, and needs Node 22.15 or later
-    stet test           # with --scripts, it also listens to the built page
+    stet test           # with --scripts, it also listens to the built page and measures its lines
     stet prove
 
 ## Playing it
@@ -11,7 +11,7 @@ A keyboard made of gridlocked cars. Each car has one horn note, and the creeping
 - **Play** two octaves by mouse or touch, or with the rows from Z to M and from Q to U. The black keys are on the rows above those.
 - **Move the pigeon** by clicking the street, and then with the arrow keys if you like. "Nearest" is measured from it, and so is the stereo, so try headphones.
 - **Change the lights** with L, or leave them on their timer. The roads take turns, and a green lets the front two cars out of each lane. Choose where the new cars come from, and the jam drifts into that district's scale.
-- **New jam** replaces every car at once, so you needn't wait for the drift.
+- **New jam** replaces every car, so you needn't wait for the drift.
 - **The strip** above the keys counts the cars that have each note, and marks in green those that the next green takes. While those cars are driving off, it shows the ones that haven't yet gone.
 - **Call a car** by clicking its note's cell on the strip, or with Shift and its key.
 - **The songbook** has the jam attempt a tune, or teaches it to you a key at a time.
@@ -61,7 +61,7 @@ A keyboard made of gridlocked cars. Each car has one horn note, and the creeping
 - **It waits until nobody is honking,** because a car never leaves in the middle of a honk. The caption says so, the old jam plays on meanwhile, and more clicks add nothing.
 - A tune or a loop may leave it no gap. So once it has waited 4 seconds, they pause while the last honks end, and then carry on from there in the new jam. A recording never pauses, and your own keys always play.
 - Its cars take the waiting calls first, then the booking's notes, and then the district's. So it needn't have every white key. Reed Street is filled first, which keeps the first cars that you called clear of the first green.
-- Its six marked cars count as gone for a booking, so the band is made up from the rest.
+- Its six marked cars count as gone for a booking, so the band is made up from the rest. A band of nearly 30 low notes may not all fit at once.
 - **It never changes or loses the loop, and never starts a stopped one.**
 - **The strip's counts, the forecast and what's lacking are always those of the cars in the picture.**
 
@@ -77,22 +77,23 @@ On a phone that's held sideways, the whole street, the strip's counts, losses an
 |-|-|-|
 | A key press goes to at most one car: the nearest rested one with that note, or else with its octave. | A press starts just that car honking, and changes no other. It goes unanswered only if there's no such car. Distance is a straight line, and a tie goes to the car that came first. (`Jam.press`) It's measured to the car's middle, in whole units, or to the picture's edge if the middle is beyond that. (`Car.spot`) A press that reaches the street is given to the jam once. (`street.press`) | That a key, click or touch makes one press, of the right note, from the pigeon's place. |
 | A honk lasts from 0.13 to 4 seconds, and its driver then has to calm down. | A honk runs its length, which is 4 seconds for a held key. Only the hand that began it can cut it short, and never to under 0.13 seconds. Its driver is rested once a further 0.35 seconds and half that length have passed, and no sooner. (driver.stet) The same time passes for every driver, and new ones arrive rested. (`Jam.advance`) | That the page's frames keep time, that it tells one key or finger from another, and that it lets go of no hand but the one that lifted. |
-| A car never leaves in the middle of a honk. | No method of the jam removes or moves a honking car, and only time or a release changes its honk. No two cars share an id, none is used again, and a car keeps its note, kind and lane, so it's the same car that stays. (`Jam` and its methods) | That a car only goes once it's out of the picture, and that no control swaps the jam for another. |
+| A car never leaves in the middle of a honk. | No method of the jam removes or moves a honking car, not even the one for a new jam, and only time or a release changes its honk. No two cars share an id, none is used again, and a car keeps its note, kind and lane, so it's the same car that stays. (`Jam` and its methods) | That on a green a car only goes once it's out of the picture, and that no control goes around those methods by swapping the whole `Jam`. |
 | The strip's counts exactly match the cars present. | Each note's count is the number of cars with that note, and the counts add up to all the cars. Its loss is the number of those that are marked to leave. (`take_stock`) | That the strip and the picture draw those figures and those cars, and that each of the cars is in the picture. |
-| The strip shows what the next green takes. | While the lights are red, the marked cars are just the two that came first in each lane of the road that goes next. No mark is added or removed until all of those have gone. Only a marked car can leave, on its own road's green, and that green doesn't end until it has taken them all. (`Jam`) No car moves on a red light. (`Jam.advance`) | That nobody overtakes, so that those two are at the front. That the marked cars do drive off, so that the green ends. That the next forecast appears as soon as they have. |
+| The strip shows what the next green takes. | While the lights are red, the marked cars are just the two that came first in each lane of the road that goes next. No mark is added or removed until all of those have gone. Short of a new jam, only a marked car can leave, on its own road's green, and that green doesn't end until it has taken them all. (`Jam`) No car moves on a red light. (`Jam.advance`) | That nobody overtakes, so that those two are at the front. That the marked cars do drive off, so that the green ends. That the next forecast appears as soon as they have. |
 | Each car has its own pitch and tone, and is heard in stereo. | A press asks the synthesizer for one horn if a car takes it, and otherwise for none. (`street.press`) The compiler checks that nothing else asks for one. (app.stet) | Which horn it asks for, that it's stopped with its honk, and all of the sound itself. |
 | Nothing loses a loop, except closing a new one. | No method of the pedal changes its loop, except one that ends a recording and plays the new loop. That takes a stomp, or 20 seconds. (`Pedal`) Any recording makes a loop that passes the test for a saved one (`Recording.so_far`), and any loop reads back from its JSON. (`riff.reads_back`) The compiler checks that only one function writes to storage. (app.stet) | That the loop has the notes that were played. That it's saved just as it closes, and loaded as the page opens. Which saves count as damaged. That the buttons and keys call the right methods, and that none swaps the pedal for another. |
-| A stopped loop presses no key, and never starts by itself. | A new pedal is stopped. It returns presses only while it's playing, and only a stomp starts a stopped loop, from its beginning. (`Pedal` and its methods) | That only P and the button stomp. That a playing loop presses its keys on time. |
+| A stopped loop presses no key, and never starts by itself. | A new pedal is stopped. It returns presses only while it's playing, and only a stomp starts a stopped loop, from its beginning. (`Pedal` and its methods) | That only P and the button stomp. That a playing loop presses its keys on time, unless it has paused for a new jam. |
 | No bubble hides a car's note or another bubble. | The boxes that are set aside for bubbles are inside the picture, and overlap neither each other nor the 25 units round any car's place. A box never moves, and a honk always gets one if there are no others. (bubbles.stet) | That a bubble is drawn within its box, and a note within those 25 units. That a bubble points to its car, takes the nearest free place, and lasts just as long as its honk. |
-| Each accepted call brings exactly one car with its note, in the order called. | A call is accepted just if fewer than 12 are waiting, and goes last. Unless they're canceled, a call only goes as a car joins with its note, and each car that joins takes the oldest. A new jam has none. (`Jam` and its methods) | That cars do keep joining. That a click, a touch or Shift makes one call and no press, that only the button cancels, and that the strip and the line show the calls. |
+| Each accepted call brings exactly one car with its note, in the order called. | A call is accepted just if fewer than 12 are waiting, and goes last. Unless they're canceled, a call only goes as a car joins with its note, and each car that joins takes the oldest. The page's first jam has none. (`Jam` and its methods) | That cars do keep joining. That a click, a touch or Shift makes one call and no press, that only the button cancels, and that the strip and the line show the calls. |
 | Calling and booking change only which new cars come. | Calling, canceling, booking and ending a booking leave every car, mark and light as it was. (`Jam`'s methods) The rules above about cars and marks hold whatever is called or booked. | That their controls do nothing else. |
 | What a tune or a loop lacks. | A note's need is exactly the most presses that tie up its cars at one moment, however many times a loop goes round. What's lacking is each need beyond the cars present, from low to high, and the text is "Everyone's here." just if there's none. (band.stet) | The wording of the list, and that each panel shows it for its own tune or loop. |
 | "Everyone's here" means that every note will be spot on. | In a model of a red light, which uses the real drivers and the jam's rule for a press, each press gets a car with its own note. That's if the drivers begin rested, no frame is over 0.05 seconds, each press is made within 0.05 seconds after its time, and the needs cover all of the presses. (rehearsal.stet) | That the page follows that model, so that a tune or a loop makes each of its presses once, in the frame that it falls due. |
 | A booking brings the note that's furthest short. | While no call waits and some note is short, each car that's let in has the note that's furthest short, counting only unmarked cars, and the lowest on a tie. (`Arrivals.admit`) There's at most one booking, of at most 30 cars, and one that's refused changes nothing. (`Jam`) | That the district chooses when nothing is short. Which controls make and end a booking. That a tune's band is soon all there. |
+| "New jam" replaces every car, once nobody is honking. | The jam is replaced just if no car is honking, and otherwise nothing changes. Then no old car is left, every driver is rested, and the lights are red with 10 seconds to go. The avenue is next, with its first two cars in each lane marked, and the district and the booking are kept. (`Jam.renew`) The new cars take the calls in order, and then the booked notes that are furthest short. (`Arrivals.fill_lanes`) The compiler checks that only one function asks for this, and that it can't start, replace or save a loop. (`street.renew_or_wait`) | That the lanes are full and the crossing is clear, and that the district chooses the other notes. That the button does nothing else, that it waits and then comes, and that a tune or a loop pauses and carries on. That the strip, the forecast and what's lacking show the new cars. |
 
 The proofs are about calls that return, and those of `street.press` also rely on Stet's experimental model of a page. Their time is the game's, which moves a frame at a time, by at most 0.1 seconds. So a honk or a rest can be out by a frame, and below ten frames a second the whole game slows down. The sound has a clock of its own, by which a horn lasts at least 0.13 seconds and at most 4.5, so the shortest can outlast its car's honk by up to a frame. The ranges of a note, a lane's number, a spot and a honk's length are in their types, and are checked at run time wherever the compiler hasn't proved them.
 
-That cars never collide is only tested, as are the lights' timer, which cars a district sends, the songbook and the layouts. A phone is only simulated, by Chromium.
+That cars never collide is only tested, as are the lights' timer, which cars a district sends, the songbook and the layouts. A phone is only simulated, by Chromium. test/lines.mjs measures where the lists' lines break.
 
 **The sound** is tested by test/listen.mjs. It plays the built page in Chromium, renders the audio to memory, and measures the samples. It checks the pitch of all eight kinds of car and the tones of five, left and right, distance, when a horn starts and stops, even if it's the first or the frames are uneven, the volume, that a chord of over 30 horns doesn't clip, and that a saved loop is heard only once it's started. It uses one fixed jam and no real audio device, and can't tell whether the horns sound good.
 
