@@ -13,6 +13,7 @@
 #too-large { color: #ff8b98; font-size: 0.8rem }
 .unsaved { color: var(--amber); font-size: 0.8rem }
 
-.roll { width: 100%; height: 2.16rem; border-radius: 4px; background: var(--night) }
+/* It's measured in a hint's lines, so that the page is exactly as tall when a hint replaces it. */
+.roll { width: 100%; height: 2lh; border-radius: 4px; background: var(--night); font-size: 0.8rem; line-height: 1.35 }
 .roll rect { fill: var(--paint) }
 .roll path { stroke: white; stroke-width: 2; vector-effect: non-scaling-stroke }
