@@ -73,25 +73,29 @@ On a phone that's held sideways, the whole street, the strip's counts, losses an
 
 ## The rules, and how they're checked
 
-| Rule | Proved | Only tested |
-|-|-|-|
-| A key press goes to at most one car: the nearest rested one with that note, or else with its octave. | A press starts just that car honking, and changes no other. It goes unanswered only if there's no such car. Distance is a straight line, and a tie goes to the car that came first. (`Jam.press`) It's measured to the car's middle, in whole units, or to the picture's edge if the middle is beyond that. (`Car.spot`) A press that reaches the street is given to the jam once. (`street.press`) | That a key, click or touch makes one press, of the right note, from the pigeon's place. |
-| A honk lasts from 0.13 to 4 seconds, and its driver then has to calm down. | A honk runs its length, which is 4 seconds for a held key. Only the hand that began it can cut it short, and never to under 0.13 seconds. Its driver is rested once a further 0.35 seconds and half that length have passed, and no sooner. (driver.stet) The same time passes for every driver, and new ones arrive rested. (`Jam.advance`) | That the page's frames keep time, that it tells one key or finger from another, and that it lets go of no hand but the one that lifted. |
-| A car never leaves in the middle of a honk. | No method of the jam removes or moves a honking car, not even the one for a new jam, and only time or a release changes its honk. No two cars share an id, none is used again, and a car keeps its note, kind and lane, so it's the same car that stays. (`Jam` and its methods) | That on a green a car only goes once it's out of the picture, and that no control goes around those methods by swapping the whole `Jam`. |
-| The strip's counts exactly match the cars present. | Each note's count is the number of cars with that note, and the counts add up to all the cars. Its loss is the number of those that are marked to leave. (`take_stock`) | That the strip and the picture draw those figures and those cars, and that each of the cars is in the picture. |
-| The strip shows what the next green takes. | While the lights are red, the marked cars are just the two that came first in each lane of the road that goes next. No mark is added or removed until all of those have gone. Short of a new jam, only a marked car can leave, on its own road's green, and that green doesn't end until it has taken them all. (`Jam`) No car moves on a red light. (`Jam.advance`) | That nobody overtakes, so that those two are at the front. That the marked cars do drive off, so that the green ends. That the next forecast appears as soon as they have. |
-| Each car has its own pitch and tone, and is heard in stereo. | A press asks the synthesizer for one horn if a car takes it, and otherwise for none. (`street.press`) The compiler checks that nothing else asks for one. (app.stet) | Which horn it asks for, that it's stopped with its honk, and all of the sound itself. |
-| Nothing loses a loop, except closing a new one. | No method of the pedal changes its loop, except one that ends a recording and plays the new loop. That takes a stomp, or 20 seconds. (`Pedal`) Any recording makes a loop that passes the test for a saved one (`Recording.so_far`), and any loop reads back from its JSON. (`riff.reads_back`) The compiler checks that only one function writes to storage. (app.stet) | That the loop has the notes that were played. That it's saved just as it closes, and loaded as the page opens. Which saves count as damaged. That the buttons and keys call the right methods, and that none swaps the pedal for another. |
-| A stopped loop presses no key, and never starts by itself. | A new pedal is stopped. It returns presses only while it's playing, and only a stomp starts a stopped loop, from its beginning. (`Pedal` and its methods) | That only P and the button stomp. That a playing loop presses its keys on time, unless it has paused for a new jam. |
-| No bubble hides a car's note or another bubble. | The boxes that are set aside for bubbles are inside the picture, and overlap neither each other nor the 25 units round any car's place. A box never moves, and a honk always gets one if there are no others. (bubbles.stet) | That a bubble is drawn within its box, and a note within those 25 units. That a bubble points to its car, takes the nearest free place, and lasts just as long as its honk. |
-| Each accepted call brings exactly one car with its note, in the order called. | A call is accepted just if fewer than 12 are waiting, and goes last. Unless they're canceled, a call only goes as a car joins with its note, and each car that joins takes the oldest. The page's first jam has none. (`Jam` and its methods) | That cars do keep joining. That a click, a touch or Shift makes one call and no press, that only the button cancels, and that the strip and the line show the calls. |
-| Calling and booking change only which new cars come. | Calling, canceling, booking and ending a booking leave every car, mark and light as it was. (`Jam`'s methods) The rules above about cars and marks hold whatever is called or booked. | That their controls do nothing else. |
-| What a tune or a loop lacks. | A note's need is exactly the most presses that tie up its cars at one moment, however many times a loop goes round. What's lacking is each need beyond the cars present, from low to high, and the text is "Everyone's here." just if there's none. (band.stet) | The wording of the list, and that each panel shows it for its own tune or loop. |
-| "Everyone's here" means that every note will be spot on. | In a model of a red light, which uses the real drivers and the jam's rule for a press, each press gets a car with its own note. That's if the drivers begin rested, no frame is over 0.05 seconds, each press is made within 0.05 seconds after its time, and the needs cover all of the presses. (rehearsal.stet) | That the page follows that model, so that a tune or a loop makes each of its presses once, in the frame that it falls due. |
-| A booking brings the note that's furthest short. | While no call waits and some note is short, each car that's let in has the note that's furthest short, counting only unmarked cars, and the lowest on a tie. (`Arrivals.admit`) There's at most one booking, of at most 30 cars, and one that's refused changes nothing. (`Jam`) | That the district chooses when nothing is short. Which controls make and end a booking. That a tune's band is soon all there. |
-| "New jam" replaces every car, once nobody is honking. | The jam is replaced just if no car is honking, and otherwise nothing changes. Then no old car is left, every driver is rested, and the lights are red with 10 seconds to go. The avenue is next, with its first two cars in each lane marked, and the district and the booking are kept. (`Jam.renew`) The new cars take the calls in order, and then the booked notes that are furthest short. (`Arrivals.fill_lanes`) The compiler checks that only one function asks for this, and that it can't start, replace or save a loop. (`street.renew_or_wait`) | That the lanes are full and the crossing is clear, and that the district chooses the other notes. That the button does nothing else, that it waits and then comes, and that a tune or a loop pauses and carries on. That the strip, the forecast and what's lacking show the new cars. |
+The proofs are about the game's rules, and not about the page around them. So for every row below, **it's only tested that the controls do what they say and nothing else, and that the page draws what the rules work out.** That includes that one touch of a key makes one press of its own note, and that letting go ends it.
 
-The proofs are about calls that return, and those of `street.press` also rely on Stet's experimental model of a page. Their time is the game's, which moves a frame at a time, by at most 0.1 seconds. So a honk or a rest can be out by a frame, and below ten frames a second the whole game slows down. The sound has a clock of its own, by which a horn lasts at least 0.13 seconds and at most 4.5, so the shortest can outlast its car's honk by up to a frame. The ranges of a note, a lane's number, a spot and a honk's length are in their types, and are checked at run time wherever the compiler hasn't proved them.
+| Rule | Proved | Also only tested |
+|-|-|-|
+| A key press goes to at most one car: the nearest rested one with that note, or else with its octave. | Each press that reaches the street starts just that car honking, and changes no other. It goes unanswered only if there's no such car. (`street.press`, `Jam.press`) Distance is a straight line to the car's middle, or to the picture's edge if the middle is beyond that. A tie goes to the car that came first. (casting.stet, `Car.spot`) | That distance is measured from the pigeon. |
+| A honk lasts from 0.13 to 4 seconds, and its driver then has to calm down. | A held key honks for 4 seconds. Only the key or finger that began a honk can cut it short, and never to under 0.13 seconds. The driver is rested after a further 0.35 seconds plus half the honk's length, and no sooner. (driver.stet) The same time passes for every driver, and new ones arrive rested. (`Jam.advance`) | That the page's frames keep time, and that it tells one key or finger from another. |
+| A car never leaves in the middle of a honk. | Nothing that the jam does removes or moves a honking car, not even a new jam. Only time or letting go changes its honk. A car keeps its note, kind and lane, and is never swapped for another. (`Jam`) | That on a green a car only goes once it's out of the picture. That the page never goes around these rules by swapping the whole `Jam`. |
+| The strip's counts exactly match the cars present. | Each note's count is the number of cars with that note, and the counts add up to all the cars. Its loss is the number of those that are marked to leave. (`take_stock`) | That every car that's counted is in the picture. |
+| The strip shows what the next green takes. | On a red light, no car moves, and the marked cars are just the two that came first in each lane of the road that goes next. No mark is added or removed until all of those have gone. Apart from a new jam, only a marked car can leave, on its own road's green, and that green doesn't end until it has taken them all. (`Jam`) | That nobody overtakes, so that those two are at the front. That they do drive off, so that the green ends. That the next forecast appears as soon as they have. Its wording, including "your last". |
+| Each car has its own pitch and tone, and is heard in stereo. | A press starts one horn if a car takes it, and otherwise none. (`street.press`) Nothing else starts a horn. (app.stet) | Its pitch, tone and side, that it stops with its honk, and all of the sound itself. |
+| Nothing loses a loop, except closing a new one. | The pedal changes its loop only by closing a recording, at a press of the pedal or at 20 seconds. (`Pedal`) Any recording makes a loop that can be saved and read back unchanged. (`Recording.so_far`, `riff.reads_back`) Only one function writes to storage. (app.stet) | That the loop has the notes that were played. That it's saved just as it closes, and loaded as the page opens. Which saves count as damaged. That the page never swaps the whole `Pedal`. |
+| A stopped loop presses no key, and never starts by itself. | The pedal begins stopped, and presses keys only while it's playing. Only a press of the pedal starts a stopped loop, and from its beginning. (`Pedal`) | That only P and its button press the pedal. That a playing loop presses its keys on time, unless it has paused for a new jam. |
+| No bubble hides a car's note or another bubble. | The box that's set aside for a bubble is inside the picture, and overlaps neither another box nor the square round any car's note. It never moves, and there's always room for the first. (bubbles.stet) | That bubbles and notes fit their boxes and squares. That a bubble points to its car, takes the nearest free place, clears the caption, and lasts just as long as its honk. |
+| Each accepted call brings exactly one car with its note, in the order called. | The page opens with no calls. A call is accepted just if fewer than 12 are waiting, and goes last. Each car that joins takes the oldest call and has its note. Nothing else removes a call, except canceling. (`Jam`) | That cars do keep joining. |
+| Calling and booking change only which new cars come. | Making or canceling a call or a booking leaves every car, mark and light as it was. The rules above hold whatever is called or booked. (`Jam`) | |
+| What a tune or a loop lacks. | A note's need is exactly the most cars that its presses tie up at one moment, however many times a loop goes round. What's lacking is each need beyond the cars present, from low to high. The text is "Everyone's here." just if nothing is lacking. (band.stet) | The rest of the wording, and that each panel works it out for its own tune or loop. |
+| "Everyone's here" means that every note will be spot on. | This is proved of a model of a red light, with the real drivers and the real rule for a press. The drivers begin rested, no frame takes over 0.05 seconds, no press is early or over 0.05 seconds late, and the presses never tie up more cars than the needs say. (rehearsal.stet) | That the page follows that model: a tune or a loop makes just the presses that its needs were counted from, each once and on time. |
+| A booking brings the note that's furthest short. | The code that makes new cars answers the calls first. Then, while a booked note is short, it picks the one that's furthest short, and the lowest on a tie. Marked cars count as gone. (`Arrivals.admit`, `Arrivals.fill_lanes`) There's at most one booking, of at most 30 cars, and one that's refused changes nothing. (`Jam`) | That a green and a new jam both give that code the right cars and booking, and use its picks. That the district chooses when nothing is short. That a tune's band is soon all there. |
+| "New jam" replaces every car, once nobody is honking. | If any car is honking, nothing changes. Otherwise no old car is left, every driver is rested, and the lights are red with 10 seconds to go. The avenue is next, with its first two cars in each lane marked. The district and the booking are kept, and the new cars take the calls in order. (`Jam.renew`) Only one function asks for a new jam, and it can't start, replace or save a loop. (`street.renew_or_wait`) | That the lanes are full and the crossing is clear. That a new jam that has to wait does come, and that a tune or a loop pauses for it and carries on. |
+
+A proof says nothing about code that panics or never finishes, and those of `street.press` also rely on Stet's experimental model of a page. The ranges of a note, a lane's number, a place in the picture and a honk's length are checked at run time wherever they aren't proved.
+
+The times above are the game's, which moves a frame at a time, by at most 0.1 seconds. So a honk or a rest can be out by a frame, and below ten frames a second the whole game slows down. The sound has a clock of its own, by which a horn lasts from 0.13 to 4.5 seconds. The shortest can outlast its car's honk by up to a frame.
 
 That cars never collide is only tested, as are the lights' timer, which cars a district sends, the songbook and the layouts. A phone is only simulated, by Chromium. test/lines.mjs measures where the lists' lines break.
 
