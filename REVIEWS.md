@@ -38,3 +38,44 @@ I saw each of these. None breaks a rule in README.md.
 - Each tune, booked into a new jam. Every note was spot on, and the band was whole after each of eight greens.
 - Eight damaged saves, a browser that refuses storage, and leaving the page and coming back.
 - About twenty window sizes from 320 to 2560 pixels wide, with 12 calls waiting. At the fourteen where I measured it, no key or cell moved, nothing scrolled sideways, and the pigeon landed where I clicked.
+
+## 2027-01-08, a second review, of commit 7ba5065
+
+The code is the same as above, so those two bugs still stand. I looked where that review didn't: several fingers at once, the focus, long sessions and the largest inputs. I played the built page in headless Chromium, and didn't listen to it or use a real phone.
+
+### Bugs, worst first
+
+**3. On a touch screen, the buttons do nothing while a finger is on a key. That can spoil a recording, or lose the saved loop.**
+
+- **Input:** On a touch screen of 1180 by 820, with a saved loop, tap "Record a new loop". Hold D4 with one finger, tap "Cancel" with another, and lift both. Wait 20 seconds.
+- **Right answer:** The old loop is back, stopped. README.md says "Until then 'Cancel' brings the old loop back, stopped." The strip and the street both take a second finger.
+- **What it did:** It ignored the tap and went on recording. At 20 seconds it saved the one D4 over my loop of four notes, and began to play it.
+- **"Loop it"** is ignored too, if it's tapped while the riff's last note is held. A riff of about 2 seconds became a loop of 20.
+- **On a phone that's held sideways,** at 844 by 390, I held C4 and tapped "Change the lights" just above the keys. The lights stayed red in 10 tries of 10, and changed when I tapped it alone.
+- "Cancel the calls", "Record a loop", "Stop the loop", "Listen", "New jam", the timer's switch and "Book the band" did the same. It's enough that the two touches overlap by about 0.05 seconds, in either order.
+
+**4. Two touches that overlap on one cell of the strip call nobody.** This one is small.
+
+- **Input:** On that screen, with no calls waiting, put one finger on the C♯4 cell and then a second, as when drumming on it. Lift the first, and then the second.
+- **Right answer:** C♯4 is called, at least once. README.md says "A cell calls as the finger or the button lifts". The same touches on two different cells call both.
+- **What it did:** It made no call, and gave no reason.
+
+### For the owner to decide
+
+I saw each of these. None breaks a rule in README.md.
+
+- **One click on "New jam" can use up your calls on the old jam.** In the suburbs, call three C♯4s, hold Q, click "New jam", press L, and let go 2 seconds later. The called cars join the old jam while the new one waits, and are thrown away with it. Three tries of four ended with no C♯4 and no calls. With a tune playing, a wait of 0.2 seconds was enough to lose one or two.
+- **A slip of the finger can change the district or the tune.** A list keeps the focus once you've chosen from it. Choose the jazz club, play Z, S and X, and hit the A beside them: the district is now "All over town". After choosing a tune, the O beside P changes it to "Ode to Joy".
+- **On an upright phone, the pedal and the keys hardly show together.** At 390 by 800, when the pedal's button is just in sight, the street covers all but the bottom 22 pixels of the upper octave. So closing a loop takes a scroll, and that time goes into the loop. A swipe that starts on the street also moves the pigeon.
+- **The first touch of a key is silent while it's held.** The car honks in the picture, but the browser only unlocks the sound as the finger lifts. Nothing on the page says so.
+- **In a laptop's short window, the white keys' letters are out of sight.** At 1280 by 585, the bottom 54 pixels of the keys are cut off. They only all show in the last 30 pixels of the page's scroll.
+- **The keys are labeled for a QWERTY keyboard.** On a German one, pressing Z plays A4, and not the C3 that's marked "Z".
+- **With the browser's larger fonts, the caption can cover a bubble or a note.** At 910 by 700, it covered 6 pixels of a bubble with a font of 20 pixels. With one of 24, it covered 17, and 8 of a car's note. With the usual font it covered nothing, at ten sizes.
+
+### What else I tried, and found right
+
+- 126 random loops that said "Everyone's here.", each booked into a new jam and played for 13 seconds in frames of 1 to 50 ms. All 7,186 notes were spot on.
+- 48 greens, with honks, in jams that calls had filled with C3s, B4s or both. No cars overlapped or stopped in the crossing, the strip's total matched the picture, and no green took over 6.1 seconds.
+- A loop of 795 notes, from 20 seconds of sliding the mouse. It played at over 50 frames a second, was refused a booking, and survived a reload.
+- Seven minutes of a loop with the timer on, which made 1,900 horns. The page didn't slow down, and every horn's audio nodes were freed.
+- Double clicks and a held Enter on the pedal's buttons, a pen, two mouse buttons at once, and dragging off a cell or off the street.
