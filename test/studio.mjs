@@ -112,6 +112,10 @@ class Page {
     return this.send("Emulation.setDeviceMetricsOverride", screen)
   }
 
+  addTouchScreen() {
+    return this.send("Emulation.setTouchEmulationEnabled", { enabled: true, maxTouchPoints: 5 })
+  }
+
   // Calls a function in the page.
   async run(code, ...args) {
     const call = { expression: callOf(code, args), awaitPromise: true, returnByValue: true }
@@ -136,9 +140,43 @@ class Page {
   keyDown(key) { return this.#key("keyDown", key) }
   keyUp(key) { return this.#key("keyUp", key) }
 
+  async press(key) {
+    await this.keyDown(key)
+    await this.keyUp(key)
+  }
+
   #key(type, key) {
     const code = /\d/.test(key) ? `Digit${key}` : `Key${key.toUpperCase()}`
     return this.send("Input.dispatchKeyEvent", { type, key, code })
+  }
+
+  // Where an element is in the window.
+  box(selector) {
+    return this.run(selector => document.querySelector(selector).getBoundingClientRect().toJSON(), selector)
+  }
+
+  texts(selector) {
+    return this.run(selector => [...document.querySelectorAll(selector)].map(found => found.textContent), selector)
+  }
+
+  // Picks an option of a list, without opening it.
+  choose(selector, value) {
+    return this.run((selector, value) => {
+      const list = document.querySelector(selector)
+      list.value = value
+      list.dispatchEvent(new Event("change", { bubbles: true }))
+    }, selector, value)
+  }
+
+  // This and `finger` give a pointer, which goes down, moves and comes up at points of the window.
+  mouse(button = "left") {
+    const step = type => (x, y) => this.send("Input.dispatchMouseEvent", { type, x, y, button, clickCount: 1 })
+    return { down: step("mousePressed"), move: step("mouseMoved"), up: step("mouseReleased") }
+  }
+
+  finger(id = 1) {
+    const step = type => (x, y) => this.send("Input.dispatchTouchEvent", { type, touchPoints: [{ id, x, y }] })
+    return { down: step("touchStart"), move: step("touchMove"), up: step("touchEnd") }
   }
 
   async movePigeon(x, y) {
@@ -147,9 +185,8 @@ class Page {
       return new DOMPoint(x, y).matrixTransform(toWindow).toJSON()
     }, x, y)
 
-    const click = { x: point.x, y: point.y, button: "left", clickCount: 1 }
-    await this.send("Input.dispatchMouseEvent", { type: "mousePressed", ...click })
-    await this.send("Input.dispatchMouseEvent", { type: "mouseReleased", ...click })
+    await this.mouse().down(point.x, point.y)
+    await this.mouse().up(point.x, point.y)
   }
 
   setVolume(percent) {

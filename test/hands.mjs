@@ -1,0 +1,85 @@
+#!/usr/bin/env node
+// Plays the built page by hand, where a page test can't: with its CSS animations running.
+import assert from "node:assert/strict"
+import { after, test } from "node:test"
+import { setTimeout as sleep } from "node:timers/promises"
+import { openStudio } from "./studio.mjs"
+
+// If the page hangs, so would the script.
+setTimeout(() => process.exit(1), 10 * 60_000).unref()
+
+const studio = await openStudio(process.env.SITE)
+after(studio.close)
+
+const [c4, cSharp4, d4, e4] = [12, 13, 14, 16]
+const key = name => `.key[aria-label="${name}"]`
+
+// Opens the page for one test, and takes away any loop that the test saves.
+async function open(context, size, by = "mouse") {
+  const page = await studio.record(10)
+  await page.resize(...size)
+  if (by === "finger") await page.addTouchScreen()
+  context.after(async () => {
+    await page.run(() => localStorage.clear())
+    await page.send("Page.close")
+  })
+
+  return page
+}
+
+async function removeTheSharps(page) {
+  await page.choose(".source select", "suburbs")
+  await page.run(() => document.querySelector(".source button").click())
+}
+
+// Closes the recording, and returns its notes with their times.
+async function closeLoop(page) {
+  await page.press("p")
+  return page.run(() => JSON.parse(Object.values(localStorage)[0]).cues)
+}
+
+const holds = [
+  { by: "mouse", size: [1366, 700], light: "green", edge: "right", inside: 2, tremble: 0 },
+  { by: "mouse", size: [1366, 700], light: "red", edge: "right", inside: 1, tremble: 1 },
+  { by: "mouse", size: [1366, 700], light: "red", edge: "left", inside: 1, tremble: 1 },
+  { by: "finger", size: [844, 390], light: "green", edge: "right", inside: 2, tremble: 0 },
+  { by: "finger", size: [844, 390], light: "red", edge: "right", inside: 1, tremble: 1 },
+  { by: "finger", size: [844, 390], light: "red", edge: "left", inside: 1, tremble: 1 },
+]
+
+for (const { by, size, light, edge, inside, tremble } of holds) {
+  test(`a ${by} held at the ${edge} edge of a missing C♯4 on a ${light} is one press`, async context => {
+    const page = await open(context, size, by)
+    await removeTheSharps(page)
+    await page.press("p")
+    if (light === "green") await page.press("l")
+
+    const [box, pointer] = [await page.box(key("C♯4")), page[by]()]
+    const [x, y] = [edge === "left" ? box.left + inside : box.right - inside, box.top + 20]
+    await pointer.down(x, y)
+    for (let step = 1; step <= 47; step++) {
+      if (tremble) await pointer.move(x, y + step % 2 * tremble)
+
+      // The animations go by the real clock, and the game by the tape's.
+      await Promise.all([sleep(20), page.wait(0.02)])
+      assert.deepEqual(await page.cars(".honking"), [])
+    }
+
+    await pointer.up(x, y)
+    assert.deepEqual((await closeLoop(page)).map(cue => cue.note), [cSharp4])
+  })
+}
+
+for (const by of ["mouse", "finger"]) {
+  test(`a ${by} that slides from C4 to E4 plays C4, D4 and E4, once each`, async context => {
+    const page = await open(context, [1366, 700], by)
+    const [from, to, pointer] = [await page.box(key("C4")), await page.box(key("E4")), page[by]()]
+    const y = from.bottom - 30
+    await page.press("p")
+    await pointer.down(from.left + 20, y)
+    for (let x = from.left + 20; x < to.left + 20; x += 3) await pointer.move(x, y)
+    await pointer.up(to.left + 20, y)
+    assert.deepEqual((await page.cars(".honking")).map(car => car.note).sort(), ["C4", "D4", "E4"])
+    assert.deepEqual((await closeLoop(page)).map(cue => cue.note), [c4, d4, e4])
+  })
+}
