@@ -83,3 +83,34 @@ for (const by of ["mouse", "finger"]) {
     assert.deepEqual((await closeLoop(page)).map(cue => cue.note), [c4, d4, e4])
   })
 }
+
+// This runs in the page. It names the key that's under each pixel of a few rows across the keyboard,
+// with all of the page's animations stopped at this part of their length.
+function keysUnderThePixels(part) {
+  for (const animation of document.getAnimations()) {
+    animation.pause()
+    animation.currentTime = part * animation.effect.getComputedTiming().duration
+  }
+
+  const { left, right } = document.querySelector(".octaves").getBoundingClientRect()
+  const { top, bottom, height } = document.querySelector(".keys").getBoundingClientRect()
+  return [top - 2, top + 1, top + 0.46 * height, top + 0.49 * height, bottom - 2].map(y => {
+    const keyAt = x => document.elementFromPoint(left + x, y).closest(".key")?.ariaLabel
+    return Array.from({ length: right - left }, (_, x) => keyAt(x)).join()
+  })
+}
+
+for (const size of [[1366, 700], [844, 390]]) {
+  test(`however a key is drawn, each pixel is on the same key, at ${size.join(" by ")}`, async context => {
+    const page = await open(context, size)
+    const atRest = await page.run(keysUnderThePixels, 0)
+    assert.equal(new Set(atRest.join().split(",").filter(Boolean)).size, 24)
+    for (const look of ["down", "sounding", "missed", "next", "dead"]) {
+      await page.run(look => document.querySelectorAll(".key").forEach(key => key.classList.add(look)), look)
+      for (const part of [0.25, 0.75]) {
+        const found = await page.run(keysUnderThePixels, part)
+        assert(found.every((row, at) => row === atRest[at]), `a key that's ${look} has moved`)
+      }
+    }
+  })
+}

@@ -1,5 +1,7 @@
+import json
 import test_tabs { css, open_tab, wait }
 import ./reading { by_distance, drawn_cars, honking }
+import ./riff { Riff }
 
 with test_tabs
 
@@ -153,4 +155,48 @@ test "holding Enter on a piano key is one press" {
   tab.key_down("enter")
   tab.key_repeat("enter")
   expect honking(tab) == ["E4"]
+}
+
+// Points of the upper octave, by the key that they're on. `gap` is between C4 and D4.
+table Place | x: F64 | y: F64 | note: Note? {
+  c         | 0.05   | 0.8    | 12
+  top_of_c  | 0.03   | 0.1    | 12
+  c_sharp   | 0.125  | 0.1    | 13
+  d         | 0.2    | 0.8    | 14
+  gap       | 0.1429 | 0.8    | none
+  strip     | 0.03   | -0.2   | none
+}
+
+type Route = List<Place> where it.size <= 8
+
+fn expect_one_press_for_each_key(route: [Place]) {
+  tab = open_tab("/")
+  keys = css(".octaves > :last-child .keys")
+  box = tab.bounding_box(keys)
+  tab.press("p")
+  tab.point_at("C4", 20.0, 90.0)
+  tab.pointer_down()
+
+  var expected: List<Note> = [12]
+  for place in route {
+    tab.point_at(keys, place.x * box.width, place.y * box.height)
+    if place.note is some(note) and expected.last() != note { expected.push(note) }
+  }
+
+  tab.pointer_up()
+  tab.press("p")
+  saved = tab.stored(:local, "loop") else panic("nothing was saved")
+  expect json.decode<Riff>(saved).cues.map(cue => cue.note) == expected
+  wait(200ms)
+  expect honking(tab) == []
+}
+
+test "wherever the mouse wanders, it presses a key just when it comes to another" (route: Route) {
+  set_time_limit(5m)
+  expect_one_press_for_each_key(route)
+}
+
+test "slipping off a key and back, over a gap or the strip, doesn't press it again" {
+  set_time_limit(2m)
+  expect_one_press_for_each_key([:gap, :c, :strip, :top_of_c, :c_sharp, :d, :gap, :d, :c])
 }
