@@ -18,6 +18,10 @@ A keyboard made of gridlocked cars. Each car has one horn note, and the creeping
 - **The loop pedal,** P, records a riff of up to 20 seconds. Each time round, it's played by whoever is in the jam by then. Once there's a loop, P stops it and starts it, and Shift+P records a new one.
 - **Book the band** for a tune or a loop, and the new cars bring the notes that it lacks.
 
+### Your hands
+
+- **A pointer that stays on one key, anywhere on it, is one press of that key.** Sliding onto another key plays that one, once. Slipping into a gap or onto the strip and back is still the same press. A key that nobody answers shakes its label, and doesn't move.
+
 ### Cars and honks
 
 - A honk lasts from 0.13 to 4 seconds. Its driver is rested again after 0.35 seconds, plus half the honk's length.

@@ -34,7 +34,7 @@
   color: var(--cream);
 }
 
-.key > * { pointer-events: none }
+.key > *, .key::before { pointer-events: none }
 span { font-size: 0.68rem; line-height: 1; opacity: 0.75 }
 kbd { padding: 0; border: 0; background: none; color: inherit; font: 800 0.95rem / 1 var(--font-sans) }
 
@@ -46,12 +46,21 @@ kbd { padding: 0; border: 0; background: none; color: inherit; font: 800 0.95rem
 .key.sounding { border-bottom-width: 2px; background: var(--paint); color: var(--ink); transition: none }
 .key.next { box-shadow: inset 0 0 0 4px #ff2e93, 0 0 14px #ff2e93 }
 .key.next::before { content: "▼"; color: #ff2e93; line-height: 1; animation: beckon 0.4s infinite alternate }
+
+/* Only its label and its shadow shake. If the key itself moved, a pointer near its edge would fall
+   onto the next one. */
 .key.missed { animation: refuse 0.3s }
+.key.missed > * { animation: shake 0.3s }
 
 @keyframes beckon { to { translate: 0 -4px } }
 
 @keyframes refuse {
-  25% { translate: -3px; background-color: #8a8ba8 }
+  25% { box-shadow: -3px 0 #8a8ba8; background-color: #8a8ba8 }
+  75% { box-shadow: 3px 0 #8a8ba8 }
+}
+
+@keyframes shake {
+  25% { translate: -3px }
   75% { translate: 3px }
 }
 

@@ -24,6 +24,11 @@ fn strike(note: Note, pointer: Int) {
   player.press(Press { note, hand: :pointer(pointer) })
 }
 
+// A pointer that slips off its key and comes back is still making the same press.
+fn slide_onto(note: Note, pointer: Int) {
+  if player.note_held_by(:pointer(pointer)) is some(held) and held != note { strike(note, pointer) }
+}
+
 fn lift(pointer: Int) { player.release(:pointer(pointer)) }
 
 pub view Keyboard() {
@@ -49,7 +54,7 @@ view PianoKey(note: Note) {
   <button
     class="plain key pitch-{note % 12}"
     class.black={notes.is_sharp(note)}
-    class.down={player.is_down(:key(note))}
+    class.down={player.note_held_by(:key(note)) is not none}
     class.sounding={street.sounding.has(note)}
     class.missed={street.latest is some(answer) and answer.note == note and answer.is_miss()}
     class.next={songbook.next_note == note}
@@ -60,7 +65,7 @@ view PianoKey(note: Note) {
       if event.touch { free_pointer(event) }
       if event.button == 0 { strike(note, event.id) }
     }
-    on.pointerenter={if player.is_down(:pointer(event.id)) { strike(note, event.id) }}
+    on.pointerenter={slide_onto(note, event.id)}
     // Enter and screen readers click without a pointer, and get a short toot.
     on.click={if event.click_count == 0 { player.press(Press { note, length: 300 }) }}
     // A held Enter would click again and again, and so set off one car after another.

@@ -167,8 +167,6 @@ table Place | x: F64 | y: F64 | note: Note? {
   strip     | 0.03   | -0.2   | none
 }
 
-type Route = List<Place> where it.size <= 8
-
 fn expect_one_press_for_each_key(route: [Place]) {
   tab = open_tab("/")
   keys = css(".octaves > :last-child .keys")
@@ -191,12 +189,19 @@ fn expect_one_press_for_each_key(route: [Place]) {
   expect honking(tab) == []
 }
 
-test "wherever the mouse wanders, it presses a key just when it comes to another" (route: Route) {
+test "wherever the mouse wanders, it presses a key just when it comes to another" {
   set_time_limit(5m)
-  expect_one_press_for_each_key(route)
+
+  // From each key, it goes by way of every place to every place.
+  from = each(Place.c, :c_sharp, :d)
+  expect_one_press_for_each_key(Place.all.flat_map(way => Place.all.flat_map(to => [
+    from,
+    way,
+    to,
+  ])))
 }
 
 test "slipping off a key and back, over a gap or the strip, doesn't press it again" {
   set_time_limit(2m)
-  expect_one_press_for_each_key([:gap, :c, :strip, :top_of_c, :c_sharp, :d, :gap, :d, :c])
+  expect_one_press_for_each_key([:gap, :top_of_c, :strip, :c, :c_sharp, :d, :gap, :d, :c])
 }
