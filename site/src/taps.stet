@@ -1,0 +1,1 @@
+// A finger's taps on the buttons, switches and cells.

@@ -1,0 +1,82 @@
+// Taps on the controls, while other fingers are down.
+import json
+import test_tabs { BrowserTab, css, open_blank_tab, wait }
+import ./reading { Eavesdropper, honking, reload }
+import ./riff { Riff }
+import ./speaker { Speaker }
+
+with test_tabs, Speaker = Eavesdropper {}
+
+const timer = "Change them on a timer"
+
+fn open_touch_screen(width: Int, height: Int) -> BrowserTab {
+  tab = open_blank_tab()
+  tab.add_touch_screen()
+  tab.resize(width, height)
+  tab.visit("/")
+  tab.set_frame_rate(10)
+  if height > 500 { tab.tap(timer) }
+  tab
+}
+
+fn tap_with_second_finger(tab: BrowserTab, target: Str) {
+  tab.finger_down(target, 10.0, 10.0, finger: 2)
+  tab.finger_up(finger: 2)
+}
+
+fn saved_loop(tab: BrowserTab) -> Riff {
+  json.decode<Riff>(tab.stored(:local, "loop") else panic("nothing was saved"))
+}
+
+test "“Cancel” brings the old loop back while a key is held, and the key honks on" {
+  set_time_limit(3m)
+  tab = open_touch_screen(1180, 820)
+  for key in ["p", "z", "x", "c", "v", "p"] { tab.press(key) }
+  saved = saved_loop(tab)
+  tab.tap("Record a new loop")
+  wait(500ms)
+  tab.finger_down("D4", 20.0, 90.0)
+  tap_with_second_finger(tab, "Cancel")
+  wait(1s)
+  expect tab.is_visible("Play the loop") and honking(tab) == ["D4"]
+  tab.finger_up()
+  wait(200ms)
+  expect honking(tab) == []
+  reload(tab)
+  expect saved_loop(tab) == saved and tab.name_of(css(".roll")) == "A loop of 4 notes"
+}
+
+test "“Loop it” and the timer's switch each act once while a key is held" {
+  set_time_limit(3m)
+  tab = open_touch_screen(1180, 820)
+  tab.tap("Record a loop")
+  tab.tap("C4")
+  wait(1s)
+  tab.finger_down("D4", 20.0, 90.0)
+  wait(1s)
+  tap_with_second_finger(tab, "Loop it")
+  tab.finger_up()
+  expect tab.is_visible("Stop the loop")
+  expect saved_loop(tab).cues.map(cue => cue.note) == [12, 14]
+  expect 1900 <= saved_loop(tab).length <= 2200
+
+  tab.finger_down("E4", 20.0, 90.0)
+  tap_with_second_finger(tab, timer)
+  expect tab.is_checked(timer)
+  tab.finger_up()
+  tab.tap(timer)
+  expect not tab.is_checked(timer)
+}
+
+test "two taps that overlap on a cell call two cars, and the lights change while a key is held" {
+  set_time_limit(3m)
+  tab = open_touch_screen(844, 390)
+  tab.finger_down("C4", 20.0, 80.0)
+  tab.finger_down("Call C♯4", 8.0, 8.0, finger: 2)
+  tab.finger_down("Call C♯4", 22.0, 26.0, finger: 3)
+  expect tab.count(css("#calls")) == 0
+  for finger in [2, 3] { tab.finger_up(finger: finger) }
+  expect tab.texts(css("#calls")) == ["On their way: C♯4, C♯4."]
+  tap_with_second_finger(tab, "Change the lights")
+  expect tab.is_visible("Brass Avenue is creeping along.") and honking(tab) == ["C4"]
+}
