@@ -21,6 +21,7 @@ A keyboard made of gridlocked cars. Each car has one horn note, and the creeping
 ### Your hands
 
 - **A pointer that stays on one key, anywhere on it, is one press of that key.** Sliding onto another key plays that one, once. Slipping into a gap or onto the strip and back is still the same press. A key that nobody answers shakes its label, and doesn't move.
+- **A tap on any button, switch or cell acts exactly once, as the finger lifts,** whatever other fingers are doing. A held note goes on sounding, even under "How it works". A finger does nothing to a control if it scrolls from it, slides onto or off it, moves over 15 pixels, or lands to stop a scroll. The two lists and the volume don't take a second finger.
 
 ### Cars and honks
 
@@ -43,7 +44,7 @@ A keyboard made of gridlocked cars. Each car has one horn note, and the creeping
 
 - **Each accepted call brings exactly one car with its note, in the order called,** unless you cancel the calls or reload. Each car that joins takes the oldest call, whatever the district, and is then like any other.
 - **Calling and booking change only which new cars come.** They never change a car that's here, the lights, or the cars marked to leave. Low notes come in longer vehicles, so fewer may fit, and a green still lasts until its new cars have pulled up.
-- A call isn't a key press. Nobody honks, and neither the pedal nor "Teach me" hears it. A held key calls once, and Shift doesn't disturb a note that's already held. A cell calls as the finger or the button lifts, so scrolling from it calls nobody.
+- A call isn't a key press. Nobody honks, and neither the pedal nor "Teach me" hears it. A held key calls once, and Shift doesn't disturb a note that's already held. A cell calls as the finger or the mouse's button lifts.
 - Up to 12 calls wait. The strip shows a note's as "+2", and a line above it lists them in order. A 13th is refused, and the line says why until there's room again. "Cancel the calls" drops all that are waiting.
 
 ### What a tune or a loop lacks
@@ -110,7 +111,7 @@ That cars never collide is only tested, as are the lights' timer, which cars a d
 The page is all in site/src. Start with jam.stet, whose methods are the only way that the page can change a car.
 
 - **Rules,** with no vars or views: jam, casting, traffic, forecast, arrivals, tally, driver, car, roads, notes, districts, horn, answer, phrase, tunes, pedal, riff, band, rehearsal and bubbles.
-- **State and sound:** street, player, sound and speaker.
+- **State and sound:** street, player, taps, sound and speaker.
 - **Views:** app lays out the page. stage draws the street from scenery, vehicle, bodywork, honk and pigeon. The controls are keyboard, strip, signals, songbook, looper, roster and help.
 
 The page uses Stet's look, icons and dialog. It leaves out widgets/shortcuts, because a note needs its key's release as well as its press, and goes by the key's place and not its letter. The same handler reads L and P. It leaves out widgets/floating for the bubbles, because that keeps one box in the window, and not clear of others. It leaves out widgets/toasts for a refused call, because on a phone a toast would cover the keys or the street. It uses `Storage` and not a slot, because a slot follows other tabs. The loop is saved under the key "loop", and saved/ records its type.

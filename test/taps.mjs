@@ -31,7 +31,7 @@ function describePage() {
   return {
     text: document.body.innerText.replaceAll("\n", " "),
     switches: all("[role=switch]").map(found => found.checked),
-    honking: all(".car.honking").map(car => car.id),
+    honking: all("#traffic .car.honking").map(car => car.id),
     waiting: all(".waiting").length,
     focus: all("*").indexOf(document.activeElement),
   }

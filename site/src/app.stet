@@ -1,4 +1,5 @@
 // A keyboard made of gridlocked cars.
+import browser
 import ./driver { Press }
 import ./help { Help }
 import ./jam { Jam }
@@ -12,6 +13,7 @@ import ./speaker { Speaker, WebAudio }
 import ./stage { Stage }
 import ./street
 import ./strip { Bulletin }
+import ./taps
 
 with Speaker = WebAudio {}
 
@@ -63,6 +65,7 @@ view Page() {
   // A finger only unlocks a phone's sound as it lifts.
   <main
     class="dark"
+    on.mount={taps.listen(element)}
     on.keydown={key_down(event)}
     on.keyup={key_up(event)}
     on.pointerup={sound.wake()}

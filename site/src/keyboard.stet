@@ -31,12 +31,23 @@ fn slide_onto(note: Note, pointer: Int) {
 
 fn lift(pointer: Int) { player.release(:pointer(pointer)) }
 
+// The help can open over a finger that hasn't moved. That finger is still holding its key.
+fn leave(event: PointerEvent) {
+  is_covered = event.touch and document.query_selector("dialog") is not none
+  if not is_covered { lift(event.id) }
+}
+
+// So it may lift anywhere.
+fn listen_for_lifts() {
+  document.on_pointerup(event => lift(event.pointer_id), capture: true)
+  document.on_pointercancel(event => lift(event.pointer_id), capture: true)
+}
+
 pub view Keyboard() {
   <div
     class="octaves"
-    on.pointerup={lift(event.id)}
-    on.pointercancel={lift(event.id)}
-    on.pointerleave={lift(event.id)}
+    on.mount={listen_for_lifts()}
+    on.pointerleave={leave(event)}
     on.contextmenu={event.prevent_default()}
   >
     for lowest in [0, 12] {

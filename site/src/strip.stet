@@ -58,7 +58,7 @@ pub view Strip(stocks: [Stock]) {
 }
 
 view Cell(stock: Stock) {
-  // The pointer that went down here. One that slides up from the keys calls nobody as it lifts.
+  // The mouse, if it went down here. One that slides up from the keys calls nobody as it lifts.
   var pointer: Int? = none
 
   live called = street.calls.count(note => note == stock.note)
@@ -71,14 +71,16 @@ view Cell(stock: Stock) {
     class.last-call={stock.is_last_call()}
     aria-label="{notes.name(stock.note)}: {stock.present.with_noun("car", "cars")}, {stock.leaving} leaving{@on_their_way}"
   >
-    // A finger makes no click while another holds a key, so only Enter and screen readers use that.
+    // A finger, a pen, Enter and screen readers all call by their click.
     <button
       class="plain"
       aria-label="Call {notes.name(stock.note)}"
-      on.pointerdown={if event.button == 0 { @pointer = event.id }}
+      on.pointerdown={
+        if event.button == 0 and not (event.touch or event.pen) { @pointer = event.id }
+      }
       on.pointerleave={@pointer = none}
       on.pointerup={if @pointer.take() == event.id { street.call(stock.note) }}
-      on.click={if event.click_count == 0 { street.call(stock.note) }}
+      on.click={if event.click_count == 0 or event.pen { street.call(stock.note) }}
       on.keydown={if event.repeat and event.key == "Enter" { event.prevent_default() }}
     >
       <span class="tag">

@@ -80,3 +80,31 @@ test "two taps that overlap on a cell call two cars, and the lights change while
   tap_with_second_finger(tab, "Change the lights")
   expect tab.is_visible("Brass Avenue is creeping along.") and honking(tab) == ["C4"]
 }
+
+test "a held key sounds on under the help, until its finger lifts" {
+  set_time_limit(3m)
+  tab = open_touch_screen(1180, 820)
+  in_the_street = css("#traffic .honking .roundel")
+  key = tab.bounding_box("D4")
+  tab.finger_down("D4", 20.0, 90.0)
+  tap_with_second_finger(tab, "How it works")
+  help = tab.bounding_box(css("dialog"))
+  tab.finger_move(css("dialog"), key.x + 22.0 - help.x, key.y + 91.0 - help.y)
+  wait(1s)
+  expect tab.texts(in_the_street) == ["D4"]
+  tab.finger_up()
+  wait(200ms)
+  expect tab.texts(in_the_street) == [] and tab.is_visible("Back to the jam")
+}
+
+test "a finger can tap while another scrolls the page" {
+  set_time_limit(3m)
+  tab = open_touch_screen(844, 390)
+  before = tab.bounding_box("C4")
+  tab.finger_down(css("#forecast"), 10.0, 10.0)
+  tab.finger_move(css("#forecast"), 10.0, -20.0)
+  expect tab.bounding_box("C4").y < before.y
+  tap_with_second_finger(tab, "Call D3")
+  tab.finger_up()
+  expect tab.texts(css("#calls")) == ["On their way: D3."]
+}
