@@ -238,3 +238,26 @@ test "while the player keeps a new jam waiting, a tune pauses but keys and a rec
   expect tab.attribute(css(".roll .pitch-9"), "x") == "5000"
   expect tab.attribute(css(".roll .pitch-9"), "width") == "1000"
 }
+
+test "calls are kept for a new jam that has to wait, unless they're canceled" {
+  set_time_limit(2m)
+  tab = open_in_the_suburbs()
+  tab.click("New jam")
+  before = drawn_cars(tab)
+  for key in ["shift+g", "shift+g"] { tab.press(key) }
+  tab.key_down("q")
+  tab.click("New jam")
+  for key in ["l", "shift+2"] { tab.press(key) }
+  wait(3s)
+  expect not joined(tab, before).is_empty() and are_all_among(roofs(tab), "C D E F G A B")
+  expect tab.texts(css("#calls")) == ["On their way: F♯3, F♯3, C♯4."]
+  expect tab.texts(css(".called")) == ["+2", "+1"]
+
+  is_canceled = each(false, true)
+  if is_canceled { tab.click("Cancel the calls") }
+  tab.key_up("q")
+  wait(200ms)
+  expect still_here(tab, before) == 0 and tab.count(css(".called, #calls")) == 0
+  sharps: List<Text> = if is_canceled { [] } else { ["F♯3", "F♯3", "C♯4"] }
+  expect roofs(tab).filter(name => name.contains("♯")) == sharps
+}
