@@ -21,6 +21,8 @@ pub type Jam {
   // The road that has the green light, or gets the next one.
   pub readonly turn: Road = :avenue,
   pub readonly lights: Lights = :red(red_time),
+  // Whether a new jam has been asked for, and is waiting for the honks to end.
+  pub readonly awaits_new_jam: Bool = false,
   arrivals: Arrivals,
 }
   // No two cars share an id, and the one that came first is listed first.
@@ -85,6 +87,11 @@ pub type Jam {
   claim @arrivals.calls.size <= 12
   // A call only goes when a car joins with its note, and each car that joins takes the oldest.
   claim every method except [call, cancel_calls] { answers_calls(old @arrivals, @arrivals, @cars) }
+  // Once a new jam has been asked for, no call is lost before it comes.
+  claim every method except [renew] { @awaits_new_jam == old @awaits_new_jam }
+  claim every method except [call, cancel_calls, renew] {
+    if old @awaits_new_jam { @arrivals.calls == old @arrivals.calls }
+  }
   claim if @arrivals.booking is some(booking) { booking.needs.sum() <= 30 }
   claim every method except [book, end_booking] { @arrivals.booking == old @arrivals.booking }
 
@@ -98,6 +105,7 @@ spec fn is_same_street(was: Jam, jam: Jam) -> Bool {
 
 pub fn Jam.new(seed: Int) -> Jam {
   claim result.arrivals.calls.is_empty() and result.arrivals.booking is none
+  claim not result.awaits_new_jam
 
   var arrivals = Arrivals(seed)
   cars = arrivals.opening_jam()
@@ -107,7 +115,7 @@ pub fn Jam.new(seed: Int) -> Jam {
 // Replaces every car. It returns false while any is honking, since that car mustn't leave.
 pub fn Jam.renew(edit self) -> Bool {
   claim result == every car in old @cars { car.driver is not :honking(_, _) }
-  claim result or identical(self, old self)
+  claim result or identical(self, Jam { ..old self, awaits_new_jam: true })
   claim @district() == old @district()
   claim if result {
     @lights == :red(10_000) and @turn == :avenue and every car in @cars {
@@ -115,7 +123,8 @@ pub fn Jam.renew(edit self) -> Bool {
     }
   }
 
-  if @cars.any(car => car.is_honking()) { return false }
+  @awaits_new_jam = @cars.any(car => car.is_honking())
+  if @awaits_new_jam { return false }
 
   // Calls are answered first, and on the street they're clear of the first green.
   @cars = @arrivals.fill_lanes(:street)

@@ -107,6 +107,25 @@ test "a car that honks with one wheel out of the picture stays until its honk is
   expect not ids(jam.cars).has(leaver.id)
 }
 
+fn make(move: Move, edit jam: Jam) {
+  match move {
+    :hold(note) => _ = jam.press(Press { note, hand: :key(note) }, middle)
+    :let_go(note) => jam.release(:key(note))
+    :lean_on_leavers => {
+      for car in jam.cars.filter(car => car.is_leaving) {
+        _ = jam.press(Press { note: car.note }, car.spot())
+      }
+    }
+    :change_lights => jam.change_lights()
+    :call(note) => _ = jam.call(note)
+    :cancel_calls => jam.cancel_calls()
+    :book(tune) =>
+      jam.book(Booking { act: :songbook, needs: band.needs_of(tune.arrangement().cues) })
+    :renew => _ = jam.renew()
+    :wait(frames, step) => for _ in 0..frames { jam.advance(step) }
+  }
+}
+
 test "however it's played, cars never collide and the green comes to an end" (
   seed: u8,
   moves: List<Move>,
@@ -114,23 +133,7 @@ test "however it's played, cars never collide and the green comes to an end" (
   set_time_limit(5m)
   var jam = Jam(seed)
   for move in moves {
-    match move {
-      :hold(note) => _ = jam.press(Press { note, hand: :key(note) }, middle)
-      :let_go(note) => jam.release(:key(note))
-      :lean_on_leavers => {
-        for car in jam.cars.filter(car => car.is_leaving) {
-          _ = jam.press(Press { note: car.note }, car.spot())
-        }
-      }
-      :change_lights => jam.change_lights()
-      :call(note) => _ = jam.call(note)
-      :cancel_calls => jam.cancel_calls()
-      :book(tune) =>
-        jam.book(Booking { act: :songbook, needs: band.needs_of(tune.arrangement().cues) })
-      :renew => _ = jam.renew()
-      :wait(frames, step) => for _ in 0..frames { jam.advance(step) }
-    }
-
+    make(move, edit jam)
     expect_orderly(jam)
   }
 
@@ -281,4 +284,26 @@ test "a new jam has all of a tune's band, even without its marked cars" (seed: u
     expect_filled(jam)
     expect band.lacks(needs, tally.take_stock(jam.cars.filter(car => not car.is_leaving))) == []
   }
+}
+
+test "whatever happens while a new jam waits, it brings every call that wasn't canceled" (
+  seed: u8,
+  first: Note,
+  moves: List<Move>,
+) {
+  set_time_limit(5m)
+  var jam = Jam(seed), called: List<Note> = [first]
+  expect jam.call(first)
+  make(:hold(12), edit jam)
+  expect not jam.renew()
+  jam.change_lights()
+  for move in moves.filter(move => move is not :renew) {
+    if move is :call(note) and called.size < 12 { called.push(note) }
+    if move is :cancel_calls { called.clear() }
+    make(move, edit jam)
+    expect jam.calls() == called
+  }
+
+  while not jam.renew() { jam.advance(100) }
+  expect jam.cars[..called.size].map(car => car.note) == called and jam.calls().is_empty()
 }

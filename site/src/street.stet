@@ -22,7 +22,7 @@ pub var speech = Bubbles()
 var was_call_refused = false
 
 // How long a new jam has been waiting for the honks to end, in milliseconds.
-var new_jam_wait: Int? = none
+var new_jam_wait = 0
 
 pub live stocks = tally.take_stock(@gridlock.cars)
 pub live calls: List<Note> = @gridlock.calls()
@@ -35,11 +35,11 @@ pub live sounding = @honking.filter_map(car => car.driver.answering())
 // A refusal is only worth explaining until there's room for another call.
 pub live is_refusing = @was_call_refused and @calls.size == arrivals.most_calls
 
-pub live wants_new_jam = @new_jam_wait is not none
+pub live wants_new_jam = @gridlock.awaits_new_jam
 
 // By now, only later presses are keeping a new jam waiting. A tune or a loop could do that for
 // ever, so they pause until it comes.
-pub live is_hushing = @new_jam_wait is some(waited) and waited >= driver.longest_honk
+pub live is_hushing = @new_jam_wait >= driver.longest_honk
 
 pub fn press(key: Press) -> Answer {
   // The jam gets this press just once.
@@ -79,7 +79,7 @@ pub fn set_district(district: District) { @gridlock.set_district(district) }
 pub fn set_timer(is_on: Bool) { @is_on_timer = is_on }
 
 // It comes as soon as nobody is honking, which is often at once.
-pub fn ask_for_new_jam() { renew_or_wait(@new_jam_wait else 0) }
+pub fn ask_for_new_jam() { renew_or_wait(@new_jam_wait) }
 
 fn renew_or_wait(waited: Int) {
   // These are all that can start a stopped loop, or replace the one that's kept or saved.
@@ -88,13 +88,13 @@ fn renew_or_wait(waited: Int) {
   claim never uses Pedal.new
   claim never uses Storage.set
 
-  @new_jam_wait = if @gridlock.renew() { none } else { waited }
+  @new_jam_wait = if @gridlock.renew() { 0 } else { waited }
 }
 
 pub fn advance(step: Step) {
   if @is_on_timer { @gridlock.run_timer(step) }
   @gridlock.advance(step)
-  if @new_jam_wait is some(waited) { renew_or_wait(waited + step) }
+  if @wants_new_jam { renew_or_wait(@new_jam_wait + step) }
   still_honking = @honking.map(car => car.id)
   sound.keep_only(still_honking)
   @speech.keep_only(still_honking)
