@@ -42,7 +42,7 @@ A keyboard made of gridlocked cars. Each car has one horn note, and the creeping
 
 ### Calling a car
 
-- **Each accepted call brings exactly one car with its note, in the order called,** unless you cancel the calls or reload. Each car that joins takes the oldest call, whatever the district, and is then like any other.
+- **Each accepted call brings exactly one car with its note, in the order called,** unless you cancel the calls or reload. Each car that joins takes the oldest call, whatever the district, and is then like any other. The only exception is a car that joins while a new jam is waiting.
 - **Calling and booking change only which new cars come.** They never change a car that's here, the lights, or the cars marked to leave. Low notes come in longer vehicles, so fewer may fit, and a green still lasts until its new cars have pulled up.
 - A call isn't a key press. Nobody honks, and neither the pedal nor "Teach me" hears it. A held key calls once, and Shift doesn't disturb a note that's already held. A cell calls as the finger or the mouse's button lifts.
 - Up to 12 calls wait. The strip shows a note's as "+2", and a line above it lists them in order. A 13th is refused, and the line says why until there's room again. "Cancel the calls" drops all that are waiting.
@@ -55,7 +55,7 @@ A keyboard made of gridlocked cars. Each car has one horn note, and the creeping
 
 ### Booking the band
 
-- While a tune or a loop is booked and no call is waiting, each car that joins gets the note that's furthest short of its need, and the lowest on a tie. For this, marked cars count as gone already. If nothing is short, the district chooses. A booking makes no calls, and shows no "+".
+- While a tune or a loop is booked, each car that joins and takes no call gets the note that's furthest short of its need, and the lowest on a tie. For this, marked cars count as gone already. If nothing is short, the district chooses. A booking makes no calls, and shows no "+".
 - One thing is booked at a time. Choosing another tune ends a tune's booking, closing a new loop ends a loop's, and a reload ends either. Playing, stopping and canceling don't.
 - A loop that needs more than 30 cars in all can't be booked. The pedal says so, and a tune's booking stands.
 - The pedal's switch does nothing until there's a loop. While a new one is being recorded, it's still the old loop's.
@@ -65,6 +65,7 @@ A keyboard made of gridlocked cars. Each car has one horn note, and the creeping
 - "New jam" fills the lanes with new, rested cars. It begins at a red light, with Brass Avenue next and 10 seconds on the timer. The district, the timer's switch, the booking, the pigeon, the volume, the songbook and the pedal are kept.
 - **It waits until nobody is honking,** because a car never leaves in the middle of a honk. The caption says so, the old jam plays on meanwhile, and more clicks add nothing.
 - A tune or a loop may leave it no gap. So once it has waited 4 seconds, they pause while the last honks end, and then carry on from there in the new jam. A recording never pauses, and your own keys always play.
+- **Every call that's waiting at the click has its car in the new jam, unless you cancel it.** So does any that you make while it waits. Until it comes they still show, count towards the 12 and can be canceled, and a car that joins the old jam gets the booking's note or else the district's. A called car that came before the click goes with the old jam.
 - Its cars take the waiting calls first, then the booking's notes, and then the district's. So it needn't have every white key. Reed Street is filled first, which keeps the first cars that you called clear of the first green.
 - Its six marked cars count as gone for a booking, so the band is made up from the rest. A band of nearly 30 low notes may not all fit at once.
 - **It never changes or loses the loop, and never starts a stopped one.**

@@ -111,6 +111,18 @@ pub fn Arrivals.admit(edit self, edit cars: List<Car>, road: Road) {
   }
 }
 
+// The same, as if no call were waiting.
+pub fn Arrivals.admit_keeping_calls(edit self, edit cars: List<Car>, road: Road) {
+  claim @calls == old @calls
+  claim every at in old cars.size..cars.size {
+    if @booking is some(booking) { band.suits(booking.needs, cars[..at], cars[at].note) }
+  }
+
+  kept = replace(edit @calls, [])
+  @admit(edit cars, road)
+  @calls = kept
+}
+
 fn Arrivals.next_car(edit self, cars: [Car], lane: Lane) -> Car? {
   claim match result {
     some(car) =>

@@ -58,7 +58,8 @@ pub view Help() {
         <p>
           "“New jam” replaces every car and starts again at a red light. The new cars bring your calls, "
           "then your band, and then the district's notes. It waits until nobody is honking, and a tune "
-          "or a loop that leaves no gap for four seconds pauses to let it in."
+          "or a loop that leaves no gap for four seconds pauses to let it in. While it waits, your "
+          "calls are kept for it, and a car that joins the old jam takes none."
         </p>
       </section>
       <button class="primary" on.click={@is_open = false}>"Back to the jam"</button>

@@ -85,13 +85,16 @@ pub type Jam {
     }
   }
   claim @arrivals.calls.size <= 12
-  // A call only goes when a car joins with its note, and each car that joins takes the oldest.
-  claim every method except [call, cancel_calls] { answers_calls(old @arrivals, @arrivals, @cars) }
-  // Once a new jam has been asked for, no call is lost before it comes.
-  claim every method except [renew] { @awaits_new_jam == old @awaits_new_jam }
-  claim every method except [call, cancel_calls, renew] {
-    if old @awaits_new_jam { @arrivals.calls == old @arrivals.calls }
+  // A call only goes when a car joins with its note, and each car that joins takes the oldest. But
+  // once a new jam has been asked for, every call is kept until it comes.
+  claim every method except [call, cancel_calls] {
+    if @awaits_new_jam {
+      @arrivals.calls == old @arrivals.calls
+    } else {
+      answers_calls(old @arrivals, @arrivals, @cars)
+    }
   }
+  claim every method except [renew] { @awaits_new_jam == old @awaits_new_jam }
   claim if @arrivals.booking is some(booking) { booking.needs.sum() <= 30 }
   claim every method except [book, end_booking] { @arrivals.booking == old @arrivals.booking }
 
@@ -112,7 +115,8 @@ pub fn Jam.new(seed: Int) -> Jam {
   Jam { cars, arrivals }
 }
 
-// Replaces every car. It returns false while any is honking, since that car mustn't leave.
+// Replaces every car. While any is honking, that car mustn't leave, so this returns false and the
+// calls are kept for a later try.
 pub fn Jam.renew(edit self) -> Bool {
   claim result == every car in old @cars { car.driver is not :honking(_, _) }
   claim result or identical(self, Jam { ..old self, awaits_new_jam: true })
@@ -281,7 +285,12 @@ fn Jam.let_traffic_through(edit self, step: Step) {
 
   // Taking cars away keeps the rest in order. Without this step, the proof needs a long search.
   prove are_in_order(@cars, @arrivals.last_id)
-  @arrivals.admit(edit @cars, @turn)
+  if @awaits_new_jam {
+    @arrivals.admit_keeping_calls(edit @cars, @turn)
+  } else {
+    @arrivals.admit(edit @cars, @turn)
+  }
+
   if @are_leavers_moving() { return }
 
   // The forecast moves on to the next green without waiting for the other cars to pull up.

@@ -307,3 +307,16 @@ test "whatever happens while a new jam waits, it brings every call that wasn't c
   while not jam.renew() { jam.advance(100) }
   expect jam.cars[..called.size].map(car => car.note) == called and jam.calls().is_empty()
 }
+
+test "a car that joins while a new jam waits gets the booking's note, and not a call's" {
+  var jam = Jam(1)
+  jam.book(Booking { act: :pedal, needs: List.filled(23, 0) + [30] })
+  for _ in 0..11 { expect jam.call(1) }
+  make(:hold(12), edit jam)
+  expect not jam.renew() and jam.call(6) and not jam.call(6)
+  expect next_to_join(edit jam, 6).all(note => note == 23)
+  expect jam.renew() and jam.cars[..13].map(car => car.note) == List.filled(11, 1) + [6, 23]
+
+  // The new jam's own greens take calls again.
+  expect jam.call(3) and next_to_join(edit jam, 1)[0] == 3
+}
