@@ -69,19 +69,42 @@ pub fn Arrivals.fill_lanes(edit self, first: Road) -> List<Car> {
   claim are_in_order(result, @last_id) and forecast.is_whole(result, :avenue)
   claim every car in result { car.id > old @last_id and car.driver is :rested }
 
+  // There's a car for each call that can wait, since every lane has room for two.
+  claim result.size >= 12
+
   // Their notes are chosen as `admit` chooses them.
   claim answers_calls(old self, self, result)
   claim @booking == old @booking and @district == old @district
   claim follows_booking(old self, result)
 
   var cars = List<Car>()
-  for lane in first.lanes() + first.other().lanes() {
+  for filled, lane in first.lanes() + first.other().lanes() {
     invariant @last_id == old @last_id + cars.size
+    invariant cars.size >= 2 * filled and every car in cars { turn_of(car.lane, first) < filled }
 
-    while @next_car(cars, lane) is some(car) { traffic.park(edit cars, car) }
+    prove turn_of(lane, first) == filled
+    spec before = cars.size
+    while @next_car(cars, lane) is some(car) {
+      invariant cars.size >= before and every other in cars { turn_of(other.lane, first) <= filled }
+      invariant if cars.size == before {
+        every other in cars { other.lane != lane }
+      }
+
+      invariant if cars.size == before + 1 { is_at_the_front(cars[before], lane) }
+
+      traffic.park(edit cars, car)
+    }
   }
 
   cars
+}
+
+spec fn turn_of(lane: Lane, first: Road) -> Int {
+  if lane.road == first { lane.number } else { 3 + lane.number }
+}
+
+spec fn is_at_the_front(car: Car, lane: Lane) -> Bool {
+  car.lane == lane and car.nose >= 593.0 and car.goal >= 593.0
 }
 
 fn has_every_white_key(cars: [Car]) -> Bool {
@@ -140,6 +163,10 @@ fn Arrivals.next_car(edit self, cars: [Car], lane: Lane) -> Car? {
   claim if result is some(car) and old @calls.is_empty() and @booking is some(booking) {
     band.suits(booking.needs, cars, car.note)
   }
+
+  // A lane has room for a first car, which goes to its front, and then for a second.
+  claim if every other in cars { other.lane != lane } { result is some(car) and car.goal >= 593.0 }
+  claim if cars.last() is some(last) and is_at_the_front(last, lane) { result is not none }
 
   room = try traffic.room_in(cars, lane)
   if not fits(:sedan, room) { return none }

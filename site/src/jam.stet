@@ -127,6 +127,15 @@ pub fn Jam.renew(edit self) -> Bool {
     }
   }
 
+  // Every call that's waiting has its own car in the new jam.
+  claim if result {
+    not @awaits_new_jam and @calls().is_empty() and every turn, note in old @calls() {
+      any car in @cars {
+        car.id == old @arrivals.last_id + 1 + turn and car.note == note
+      }
+    }
+  }
+
   @awaits_new_jam = @cars.any(car => car.is_honking())
   if @awaits_new_jam { return false }
 
