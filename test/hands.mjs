@@ -1,5 +1,6 @@
 #!/usr/bin/env node
-// Plays the built page by hand, where a page test can't: with its CSS animations running.
+// Plays the built page by hand, where a page test can't: with its CSS animations running, and its
+// lists really open.
 import assert from "node:assert/strict"
 import { after, test } from "node:test"
 import { setTimeout as sleep } from "node:timers/promises"
@@ -112,5 +113,33 @@ for (const size of [[1366, 700], [844, 390]]) {
         assert(found.every((row, at) => row === atRest[at]), `a key that's ${look} has moved`)
       }
     }
+  })
+}
+
+async function pressMiddle(page, pointer, selector) {
+  const box = await page.box(selector)
+  await pointer.down(box.left + box.width / 2, box.top + box.height / 2)
+  await pointer.up(box.left + box.width / 2, box.top + box.height / 2)
+}
+
+const openLists = page => page.run(() => document.querySelectorAll("select:open").length)
+
+for (const list of [".source select", "#songbook select"]) {
+  test(`a key that's let go while ${list} is open doesn't stick`, async context => {
+    const page = await open(context, [1366, 700])
+    await page.press("p")
+    await page.keyDown("q")
+    await page.wait(0.2)
+    await pressMiddle(page, page.mouse(), list)
+    await page.wait(0.3)
+    assert.equal(await openLists(page), 1)
+    await page.keyUp("q")
+    await page.wait(0.15)
+    assert.deepEqual(await page.texts(".car.honking, .key.down, .key.sounding"), [])
+
+    await page.press("Escape")
+    await page.wait(4.3)
+    const cues = await closeLoop(page)
+    assert(cues.length === 1 && cues[0].length <= 600, JSON.stringify(cues))
   })
 }

@@ -85,6 +85,15 @@ export async function openStudio(site) {
 
 const callOf = (code, args) => `(${code})(...${JSON.stringify(args)})`
 
+// Each has its code, its number, and what it types.
+const namedKeys = {
+  " ": ["Space", 32, " "],
+  Enter: ["Enter", 13, "\r"],
+  Escape: ["Escape", 27],
+  ArrowDown: ["ArrowDown", 40],
+  F4: ["F4", 115],
+}
+
 class Page {
   // How far the tape has run, in seconds.
   now = 0
@@ -137,17 +146,20 @@ class Page {
   lockSound() { return this.run(() => { tape.isLocked = true }) }
   unlockSoundAfter(seconds) { return this.run(seconds => tape.unlockAfter(seconds), seconds) }
 
-  keyDown(key) { return this.#key("keyDown", key) }
-  keyUp(key) { return this.#key("keyUp", key) }
+  // A key is a letter, a digit or one of `namedKeys`. The modifiers are as DevTools numbers them.
+  keyDown(key, modifiers) { return this.#key("keyDown", key, modifiers) }
+  keyUp(key, modifiers) { return this.#key("keyUp", key, modifiers) }
 
-  async press(key) {
-    await this.keyDown(key)
-    await this.keyUp(key)
+  async press(key, modifiers) {
+    await this.keyDown(key, modifiers)
+    await this.keyUp(key, modifiers)
   }
 
-  #key(type, key) {
-    const code = /\d/.test(key) ? `Digit${key}` : `Key${key.toUpperCase()}`
-    return this.send("Input.dispatchKeyEvent", { type, key, code })
+  #key(type, key, modifiers) {
+    const capital = key.toUpperCase()
+    const [code, windowsVirtualKeyCode, text] =
+      namedKeys[key] ?? [/\d/.test(key) ? `Digit${key}` : `Key${capital}`, capital.charCodeAt(0), key]
+    return this.send("Input.dispatchKeyEvent", { type, key, code, windowsVirtualKeyCode, text, modifiers })
   }
 
   // Where an element is in the window.
