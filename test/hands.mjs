@@ -143,3 +143,73 @@ for (const list of [".source select", "#songbook select"]) {
     assert(cues.length === 1 && cues[0].length <= 600, JSON.stringify(cues))
   })
 }
+
+const alt = 1
+
+// Each does something to a list that has the focus.
+const waysToOpen = {
+  "a click": (page, list) => pressMiddle(page, page.mouse(), list),
+  "a tap": (page, list) => pressMiddle(page, page.finger(), list),
+  "Space": page => page.press(" "),
+  "Enter": page => page.press("Enter"),
+  "F4": page => page.press("F4"),
+  "Alt and an arrow": page => page.press("ArrowDown", alt),
+  "no key or pointer": (page, list) => page.run(list => document.querySelector(list).showPicker(), list),
+}
+
+// Gives a selector for each of the page's lists, including any that are added later.
+function findLists(page) {
+  return page.run(() => [...document.querySelectorAll("select")].map((list, at) => {
+    list.dataset.number = at
+    return `[data-number="${at}"]`
+  }))
+}
+
+const focus = (page, selector) => page.run(selector => document.querySelector(selector).focus(), selector)
+
+for (const [way, openList] of Object.entries(waysToOpen)) {
+  test(`no key outlasts its hand under a list that's opened by ${way}`, async context => {
+    const page = await open(context, [1366, 700])
+    const lists = await findLists(page)
+    assert(lists.length >= 2)
+    for (const list of lists) {
+      await focus(page, list)
+      for (const held of "qe") await page.keyDown(held)
+      await page.wait(0.2)
+      assert.equal((await page.texts(".car.honking, .key.down")).length, 4)
+      await openList(page, list)
+      while (await openLists(page) === 0) await sleep(20)
+      for (const held of "qe") await page.keyUp(held)
+      await page.wait(0.1)
+      assert.deepEqual(await page.texts(".car.honking, .key.down, .key.sounding"), [])
+      await page.press("Escape")
+      await page.wait(1)
+    }
+  })
+}
+
+// A headless browser shows no menu, but a real one's takes the keyboard as a list does.
+test("the browser's own menu lets go of the keys too, but the piano has no such menu", async context => {
+  const page = await open(context, [1366, 700])
+  await page.keyDown("q")
+  for (const [target, held] of [[key("E4"), 1], ["h1", 0]]) {
+    await pressMiddle(page, page.mouse("right"), target)
+    await page.wait(0.2)
+    assert.equal((await page.cars(".honking")).length, held)
+  }
+})
+
+test("a list that stays closed doesn't disturb a held key", async context => {
+  const page = await open(context, [1366, 700], "finger")
+  const box = await page.box(key("E4"))
+  await page.keyDown("q")
+  await page.finger(2).down(box.left + 20, box.bottom - 30)
+  for (const list of await findLists(page)) {
+    await focus(page, list)
+    await page.press("ArrowDown")
+    await pressMiddle(page, page.finger(), list)
+  }
+
+  await page.wait(0.5)
+  assert.deepEqual((await page.cars(".honking")).map(car => car.note).sort(), ["C4", "E4"])
+})
