@@ -69,6 +69,8 @@ view Page() {
     on.keydown={key_down(event)}
     on.keyup={key_up(event)}
     on.pointerup={sound.wake()}
+    // The browser's menu takes the keyboard's events. A finger's long press seldom opens it.
+    on.contextmenu={if not event.touch { player.release_all() }}
   >
     <header>
       <h1>"Traffic Jam " <span>"Horn Section"</span></h1>

@@ -48,7 +48,7 @@ pub view Keyboard() {
     class="octaves"
     on.mount={listen_for_lifts()}
     on.pointerleave={leave(event)}
-    on.contextmenu={event.prevent_default()}
+    on.contextmenu.prevent={event.stop_propagation()}
   >
     for lowest in [0, 12] {
       <div>

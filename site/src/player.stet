@@ -1,5 +1,6 @@
 // The player's own presses, from any device. The street answers them, and the songbook and the
 // loop pedal listen in.
+import browser
 import ./driver { Hand, Press }
 import ./looper
 import ./notes { Note }
@@ -22,10 +23,31 @@ pub fn release(hand: Hand) {
 
 pub fn note_held_by(hand: Hand) -> Note? { @hands_down.get(hand) }
 
-// A key that's let go in another window is never reported, so this lets go of them all.
+// This is for when the page won't be told that a key has been let go.
+pub fn release_all() {
+  for hand in @hands_down.keys() { release(hand) }
+}
+
 task release_on_blur {
   loop {
     await Window.wait_for(["blur"])
-    for hand in @hands_down.keys() { release(hand) }
+    release_all()
   }
+}
+
+// An open list takes the keyboard's events, and no event says that it has opened.
+task release_under_a_list {
+  run while not @hands_down.is_empty()
+
+  loop {
+    _ = await Window.next_frame()
+    if is_list_open() { release_all() }
+  }
+}
+
+fn is_list_open() -> Bool {
+  list = document.active_element?.as<HTMLSelectElement>() else return false
+
+  // An older browser doesn't know this selector.
+  list.matches(":open") catch _ { false }
 }
