@@ -38,3 +38,13 @@ test "cars from the jazz club bring only the blues scale" {
   blues = "C3 D♯3 F3 F♯3 G3 A♯3 C4 D♯4 F4 F♯4 G4 A♯4".split(' ').list()
   expect arrived.size >= 4 and arrived.all(car => blues.has(car.note))
 }
+
+test "a wrong note doesn't change the district, and the arrows still do" {
+  tab = open_tab("/")
+  tab.type("New cars come from", "The jazz club (C blues)")
+  tab.focus("New cars come from")
+  for key in ["z", "s", "x", "a"] { tab.press(key) }
+  expect tab.value("New cars come from") == "club" and Speaker.start.calls.size >= 2
+  tab.press("down")
+  expect tab.value("New cars come from") == "park"
+}

@@ -52,3 +52,12 @@ test "a lesson gets past the notes that nobody has, and ends with a review" {
   expect tab.count(css(".key.next")) == 0 and tab.is_visible("Teach me")
   expect tab.texts(css("#review")) == ["14 spot on, 5 an octave off, 7 lost in traffic."]
 }
+
+test "a wrong note doesn't change the tune or end its booking" {
+  tab = open_tab("/")
+  booking = css("#songbook [role=switch]")
+  tab.type("Tune", "Beethoven's Fifth")
+  tab.click(booking)
+  tab.press_in("Tune", "o")
+  expect tab.value("Tune") == "fifth" and tab.is_checked(booking)
+}
