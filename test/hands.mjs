@@ -144,7 +144,7 @@ for (const list of [".source select", "#songbook select"]) {
   })
 }
 
-const alt = 1
+const [alt, shift] = [1, 8]
 
 // Each does something to a list that has the focus.
 const waysToOpen = {
@@ -153,7 +153,7 @@ const waysToOpen = {
   "Space": page => page.press(" "),
   "Enter": page => page.press("Enter"),
   "F4": page => page.press("F4"),
-  "Alt and an arrow": page => page.press("ArrowDown", alt),
+  "Alt and an arrow": page => page.press("ArrowDown", { modifiers: alt }),
   "no key or pointer": (page, list) => page.run(list => document.querySelector(list).showPicker(), list),
 }
 
@@ -212,4 +212,39 @@ test("a list that stays closed doesn't disturb a held key", async context => {
 
   await page.wait(0.5)
   assert.deepEqual((await page.cars(".honking")).map(car => car.note).sort(), ["C4", "E4"])
+})
+
+test("no letter or digit changes a closed list, however it's typed", async context => {
+  const page = await open(context, [1366, 700])
+
+  // The second is a key that's no note, as another layout might have any letter on.
+  const ways = [{}, { code: "Semicolon" }, { modifiers: shift }, { modifiers: alt }, { autoRepeat: true }]
+  for (const list of await findLists(page)) {
+    // From the last option, the letter that any other begins with would change it.
+    const last = await page.run(list => document.querySelector(list).lastElementChild.value, list)
+    await page.choose(list, last)
+    for (const letter of "abcdefghijklmnopqrstuvwxyz0123456789àö") {
+      for (const way of ways) {
+        // A list forgets what has been typed when it loses the focus.
+        await page.run(() => document.activeElement.blur())
+        await focus(page, list)
+        await page.press(way.modifiers === shift ? letter.toUpperCase() : letter, way)
+        const chosen = await page.run(list => document.querySelector(list).value, list)
+        assert.equal(chosen, last, `${letter} with ${JSON.stringify(way)} changed a list`)
+      }
+    }
+  }
+})
+
+test("the notes, L and P work from a closed list, and an open one still takes letters", async context => {
+  const page = await open(context, [1366, 700])
+  await focus(page, "#songbook select")
+  for (const typed of "pql") await page.press(typed)
+  assert.deepEqual((await closeLoop(page)).map(cue => cue.note), [c4])
+  assert.deepEqual(await page.texts("#lights"), ["Brass Avenue is creeping along."])
+
+  await page.press(" ")
+  while (await openLists(page) === 0) await sleep(20)
+  for (const typed of ["o", "Enter"]) await page.press(typed)
+  assert.equal(await page.run(() => document.querySelector("#songbook select").value), "ode")
 })

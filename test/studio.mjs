@@ -146,20 +146,20 @@ class Page {
   lockSound() { return this.run(() => { tape.isLocked = true }) }
   unlockSoundAfter(seconds) { return this.run(seconds => tape.unlockAfter(seconds), seconds) }
 
-  // A key is a letter, a digit or one of `namedKeys`. The modifiers are as DevTools numbers them.
-  keyDown(key, modifiers) { return this.#key("keyDown", key, modifiers) }
-  keyUp(key, modifiers) { return this.#key("keyUp", key, modifiers) }
+  // A key is a letter, a digit or one of `namedKeys`. `more` has other fields for DevTools' event.
+  keyDown(key, more) { return this.#key("keyDown", key, more) }
+  keyUp(key, more) { return this.#key("keyUp", key, more) }
 
-  async press(key, modifiers) {
-    await this.keyDown(key, modifiers)
-    await this.keyUp(key, modifiers)
+  async press(key, more) {
+    await this.keyDown(key, more)
+    await this.keyUp(key, more)
   }
 
-  #key(type, key, modifiers) {
+  #key(type, key, more) {
     const capital = key.toUpperCase()
     const [code, windowsVirtualKeyCode, text] =
       namedKeys[key] ?? [/\d/.test(key) ? `Digit${key}` : `Key${capital}`, capital.charCodeAt(0), key]
-    return this.send("Input.dispatchKeyEvent", { type, key, code, windowsVirtualKeyCode, text, modifiers })
+    return this.send("Input.dispatchKeyEvent", { type, key, code, windowsVirtualKeyCode, text, ...more })
   }
 
   // Where an element is in the window.
