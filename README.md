@@ -23,6 +23,7 @@ A keyboard made of gridlocked cars. Each car has one horn note, and the creeping
 - **A pointer that stays on one key, anywhere on it, is one press of that key.** Sliding onto another key plays that one, once. Slipping into a gap or onto the strip and back is still the same press. A key that nobody answers shakes its label, and doesn't move.
 - **A tap on any button, switch or cell acts exactly once, as the finger lifts,** whatever other fingers are doing. A held note goes on sounding, even under "How it works". A finger does nothing to a control if it scrolls from it, slides onto or off it, moves over 15 pixels, or lands to stop a scroll. The two lists and the volume don't take a second finger.
 - **Opening a list lets go of every held key,** because the page can't hear a key come up while a list is open. The honk, the recorded note and the key's look all end then. So does opening the browser's menu with the mouse, or leaving the window.
+- **No letter or digit changes a list that's closed.** The notes, L and P work while it has the focus. The arrow keys still change it, Space opens it, and an open list takes letters.
 
 ### Cars and honks
 

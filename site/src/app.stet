@@ -42,10 +42,13 @@ task keep_time {
 
 fn key_down(event: KeyEvent) {
   if event.ctrl or event.meta or event.alt { return }
+
+  // A list that has the focus would jump to the option that starts with this letter. Space opens it.
+  is_character = event.key.char_count() == 1 and event.key != " "
+  if event.in_text_field and is_character { event.prevent_default() }
+
   note = keyboard.note_for(event.code)
   if note is none and event.code is not "KeyL" | "KeyP" { return }
-
-  // Otherwise a select that has the focus would jump to the option that starts with this letter.
   event.prevent_default()
   if event.repeat { return }
   match note {
