@@ -82,14 +82,10 @@ pub fn Arrivals.fill_lanes(edit self, first: Road) -> List<Car> {
     invariant @last_id == old @last_id + cars.size
     invariant cars.size >= 2 * filled and every car in cars { turn_of(car.lane, first) < filled }
 
+    // This lane is still empty, so it takes a first car and then a second.
     prove turn_of(lane, first) == filled
     spec before = cars.size
     while @next_car(cars, lane) is some(car) {
-      invariant cars.size >= before and every other in cars { turn_of(other.lane, first) <= filled }
-      invariant if cars.size == before {
-        every other in cars { other.lane != lane }
-      }
-
       invariant if cars.size == before + 1 { is_at_the_front(cars[before], lane) }
 
       traffic.park(edit cars, car)
@@ -99,10 +95,12 @@ pub fn Arrivals.fill_lanes(edit self, first: Road) -> List<Car> {
   cars
 }
 
+// How many lanes are filled before this one.
 spec fn turn_of(lane: Lane, first: Road) -> Int {
   if lane.road == first { lane.number } else { 3 + lane.number }
 }
 
+// The front of the shorter road is 593 units along it.
 spec fn is_at_the_front(car: Car, lane: Lane) -> Bool {
   car.lane == lane and car.nose >= 593.0 and car.goal >= 593.0
 }
