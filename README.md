@@ -3,7 +3,7 @@
 A keyboard made of gridlocked cars. Each car has one horn note, and the creeping traffic keeps changing which notes you have. The page synthesizes all of its sound. It's written in Stet, whose pages are experimental, and has only been tried in Chromium.
 
     stet run --watch    # serves it at http://127.0.0.1:8080, and needs Node 22.15 or later
-    stet test           # with --scripts, it also listens to the built page and measures its lines
+    stet test           # with --scripts, it also plays the built page by hand, and listens to it
     stet prove
 
 ## Playing it
@@ -81,7 +81,7 @@ On a phone that's held sideways, the whole street, the strip's counts, losses an
 
 ## The rules, and how they're checked
 
-The proofs are about the game's rules, and not about the page around them. So for every row below, **it's only tested that the controls do what they say and nothing else, and that the page draws what the rules work out.** That includes that one touch of a key makes one press of its own note, and that letting go ends it.
+The proofs are about the game's rules, and not about the page around them. So for every row below, **it's only tested that the controls do what they say and nothing else, and that the page draws what the rules work out.** That includes all of "Your hands": that one touch of a key makes one press of its own note, that letting go ends it, and that one tap acts once.
 
 | Rule | Proved | Also only tested |
 |-|-|-|
@@ -94,18 +94,19 @@ The proofs are about the game's rules, and not about the page around them. So fo
 | Nothing loses a loop, except closing a new one. | The pedal changes its loop only by closing a recording, at a press of the pedal or at 20 seconds. (`Pedal`) Any recording makes a loop that can be saved and read back unchanged. (`Recording.so_far`, `riff.reads_back`) Only one function writes to storage. (app.stet) | That the loop has the notes that were played. That it's saved just as it closes, and loaded as the page opens. Which saves count as damaged. That the page never swaps the whole `Pedal`. |
 | A stopped loop presses no key, and never starts by itself. | The pedal begins stopped, and presses keys only while it's playing. Only a press of the pedal starts a stopped loop, and from its beginning. (`Pedal`) | That only P and its button press the pedal. That a playing loop presses its keys on time, unless it has paused for a new jam. |
 | No bubble hides a car's note or another bubble. | The box that's set aside for a bubble is inside the picture, and overlaps neither another box nor the square round any car's note. It never moves, and there's always room for the first. (bubbles.stet) | That bubbles and notes fit their boxes and squares. That a bubble points to its car, takes the nearest free place, clears the caption, and lasts just as long as its honk. |
-| Each accepted call brings exactly one car with its note, in the order called. | The page opens with no calls. A call is accepted just if fewer than 12 are waiting, and goes last. Each car that joins takes the oldest call and has its note. Nothing else removes a call, except canceling. (`Jam`) | That cars do keep joining. |
+| Each accepted call brings exactly one car with its note, in the order called. | The page opens with no calls. A call is accepted just if fewer than 12 are waiting, and goes last. Unless a new jam is waiting, each car that joins takes the oldest call and has its note. Nothing else removes a call, except canceling. (`Jam`) | That cars do keep joining. |
+| Every call that's waiting when you click "New jam" has its car in the new jam, unless you cancel it. | From when a new jam is asked for until it comes, only calling and canceling change the calls. It then has a car of its own for each, with that call's note, and no call is left. (`Jam`, `Jam.renew`) | That the new jam does come. |
 | Calling and booking change only which new cars come. | Making or canceling a call or a booking leaves every car, mark and light as it was. The rules above hold whatever is called or booked. (`Jam`) | |
 | What a tune or a loop lacks. | A note's need is exactly the most cars that its presses tie up at one moment, however many times a loop goes round. What's lacking is each need beyond the cars present, from low to high. The text is "Everyone's here." just if nothing is lacking. (band.stet) | The rest of the wording, and that each panel works it out for its own tune or loop. |
 | "Everyone's here" means that every note will be spot on. | This is proved of a model of a red light, with the real drivers and the real rule for a press. The drivers begin rested, no frame takes over 0.05 seconds, no press is early or over 0.05 seconds late, and the presses never tie up more cars than the needs say. (rehearsal.stet) | That the page follows that model: a tune or a loop makes just the presses that its needs were counted from, each once and on time. |
-| A booking brings the note that's furthest short. | The code that makes new cars answers the calls first. Then, while a booked note is short, it picks the one that's furthest short, and the lowest on a tie. Marked cars count as gone. (`Arrivals.admit`, `Arrivals.fill_lanes`) There's at most one booking, of at most 30 cars, and one that's refused changes nothing. (`Jam`) | That a green and a new jam both give that code the right cars and booking, and use its picks. That the district chooses when nothing is short. That a tune's band is soon all there. |
-| "New jam" replaces every car, once nobody is honking. | If any car is honking, nothing changes. Otherwise no old car is left, every driver is rested, and the lights are red with 10 seconds to go. The avenue is next, with its first two cars in each lane marked. The district and the booking are kept, and the new cars take the calls in order. (`Jam.renew`) Only one function asks for a new jam, and it can't start, replace or save a loop. (`street.renew_or_wait`) | That the lanes are full and the crossing is clear. That a new jam that has to wait does come, and that a tune or a loop pauses for it and carries on. |
+| A booking brings the note that's furthest short. | The code that makes new cars answers the calls first, unless they're being kept for a new jam. Then, while a booked note is short, it picks the one that's furthest short, and the lowest on a tie. Marked cars count as gone. (`Arrivals.admit`, `Arrivals.admit_keeping_calls`, `Arrivals.fill_lanes`) There's at most one booking, of at most 30 cars, and one that's refused changes nothing. (`Jam`) | That a green and a new jam both give that code the right cars and booking, and use its picks. That the district chooses when nothing is short. That a tune's band is soon all there. |
+| "New jam" replaces every car, once nobody is honking. | If any car is honking, nothing changes, except that the new jam is now waiting. Otherwise no old car is left, every driver is rested, and the lights are red with 10 seconds to go. The avenue is next, with its first two cars in each lane marked. The district and the booking are kept, and the new cars take the calls in order. (`Jam.renew`) Only one function asks for a new jam, and it can't start, replace or save a loop. (`street.renew_or_wait`) | That the lanes are full and the crossing is clear. That a new jam that has to wait does come, and that a tune or a loop pauses for it and carries on. |
 
 A proof says nothing about code that panics or never finishes, and those of `street.press` also rely on Stet's experimental model of a page. The ranges of a note, a lane's number, a place in the picture and a honk's length are checked at run time wherever they aren't proved.
 
 The times above are the game's, which moves a frame at a time, by at most 0.1 seconds. So a honk or a rest can be out by a frame, and below ten frames a second the whole game slows down. The sound has a clock of its own, by which a horn lasts from 0.13 to 4.5 seconds. The shortest can outlast its car's honk by up to a frame.
 
-That cars never collide is only tested, as are the lights' timer, which cars a district sends, the songbook and the layouts. A phone is only simulated, by Chromium. test/lines.mjs measures where the lists' lines break.
+That cars never collide is only tested, as are the lights' timer, which cars a district sends, the songbook and the layouts. A phone is only simulated, by Chromium. test/lines.mjs measures where the lists' lines break. test/hands.mjs tries the keys' edges and the open lists, and test/taps.mjs compares a finger with the mouse on each control. No test tries a pen, a real screen reader, or a touch that stops a scroll.
 
 **The sound** is tested by test/listen.mjs. It plays the built page in Chromium, renders the audio to memory, and measures the samples. It checks the pitch of all eight kinds of car and the tones of five, left and right, distance, when a horn starts and stops, even if it's the first or the frames are uneven, the volume, that a chord of over 30 horns doesn't clip, and that a saved loop is heard only once it's started. It uses one fixed jam and no real audio device, and can't tell whether the horns sound good.
 
@@ -117,4 +118,4 @@ The page is all in site/src. Start with jam.stet, whose methods are the only way
 - **State and sound:** street, player, taps, sound and speaker.
 - **Views:** app lays out the page. stage draws the street from scenery, vehicle, bodywork, honk and pigeon. The controls are keyboard, strip, signals, songbook, looper, roster and help.
 
-The page uses Stet's look, icons and dialog. It leaves out widgets/shortcuts, because a note needs its key's release as well as its press, and goes by the key's place and not its letter. The same handler reads L and P. It leaves out widgets/floating for the bubbles, because that keeps one box in the window, and not clear of others. It leaves out widgets/toasts for a refused call, because on a phone a toast would cover the keys or the street. It uses `Storage` and not a slot, because a slot follows other tabs. The loop is saved under the key "loop", and saved/ records its type.
+The page uses Stet's look, icons and dialog. It leaves out widgets/shortcuts, because a note needs its key's release as well as its press, and goes by the key's place and not its letter. The same handler reads L and P. It leaves out widgets/floating for the bubbles, because that keeps one box in the window, and not clear of others. It leaves out widgets/toasts for a refused call, because on a phone a toast would cover the keys or the street. It leaves out extra/gestures for taps, because that's for panning and zooming one picture, and here each finger taps a control of its own. The two lists are the browser's own and not widgets/menus' `Select`, because their options are plain text. It uses `Storage` and not a slot, because a slot follows other tabs. The loop is saved under the key "loop", and saved/ records its type.
