@@ -43,8 +43,8 @@ task keep_time {
 fn key_down(event: KeyEvent) {
   if event.ctrl or event.meta or event.alt { return }
 
-  // A list that has the focus would jump to the option that starts with this letter. Space opens
-  // it.
+  // A list that has the focus would jump to the option that starts with this letter.
+  // Space is left alone, since it opens the list.
   is_character = event.key.char_count() == 1 and event.key != " "
   if event.in_text_field and is_character { event.prevent_default() }
 
