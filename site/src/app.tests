@@ -1,4 +1,5 @@
-import test_tabs { BoundingBox, css, open_blank_tab, open_tab, wait }
+import test_tabs { BoundingBox, css, open_tab, wait }
+import ./playing { open_touch_screen }
 import ./reading { drawn_cars, honking, position }
 
 with test_tabs
@@ -60,13 +61,10 @@ fn is_on_screen(box: BoundingBox, width: Int, height: Int) -> Bool {
 
 test "a phone that's held sideways shows the street, the strip, the keys and the lights' button" {
   set_time_limit(3m)
-  tab = open_blank_tab()
-  tab.add_touch_screen()
 
   // The last is what a browser's bars leave of a small phone.
   (width, height) = each((844, 390), (667, 375), (568, 280))
-  tab.resize(width, height)
-  tab.visit("/")
+  tab = open_touch_screen(width, height)
   expect not tab.overflows_horizontally(css("html"))
 
   stage = tab.bounding_box(css("#traffic"))
@@ -104,11 +102,8 @@ fn is_within(inner: BoundingBox, outer: BoundingBox) -> Bool {
 
 test "twelve calls and a refusal fit with all the rest, and move no key or cell" {
   set_time_limit(3m)
-  tab = open_blank_tab()
-  tab.add_touch_screen()
   (width, height) = each((844, 390), (667, 375), (568, 280), (1366, 700), (360, 800))
-  tab.resize(width, height)
-  tab.visit("/")
+  tab = open_touch_screen(width, height)
   before = tab.bounding_boxes(css(".key, .strip li"))
   for _ in 0..13 { tab.press("shift+2") }
   expect tab.bounding_boxes(css(".key, .strip li")) == before

@@ -1,6 +1,6 @@
 import test_tabs { BrowserTab, css, open_tab, wait }
-import ./reading { Eavesdropper, drawn_cars, position }
-import ./speaker { Speaker }
+import ./reading { drawn_cars, position }
+import ./speaker { Eavesdropper, Speaker }
 
 with test_tabs, Speaker = Eavesdropper {}
 

@@ -1,7 +1,5 @@
-import json
 import test_tabs { css, open_tab, wait }
-import ./reading { by_distance, drawn_cars, honking }
-import ./riff { Riff }
+import ./reading { by_distance, drawn_cars, honking, saved_loop }
 
 with test_tabs
 
@@ -183,8 +181,7 @@ fn expect_one_press_for_each_key(route: [Place]) {
 
   tab.pointer_up()
   tab.press("p")
-  saved = tab.stored(:local, "loop") else panic("nothing was saved")
-  expect json.decode<Riff>(saved).cues.map(cue => cue.note) == expected
+  expect saved_loop(tab).cues.map(cue => cue.note) == expected
   wait(200ms)
   expect honking(tab) == []
 }

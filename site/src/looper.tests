@@ -1,6 +1,7 @@
 import test_tabs { BrowserTab, css, open_tab, wait }
-import ./reading { Eavesdropper, honking, reload }
-import ./speaker { Speaker }
+import ./playing { reload, reload_with_loop }
+import ./reading { honking, saved_text }
+import ./speaker { Eavesdropper, Speaker }
 
 with test_tabs, Speaker = Eavesdropper {}
 
@@ -212,7 +213,7 @@ test "the press that plays a saved loop also wakes the sound" {
 test "a damaged save is no loop, and a new one can be recorded" {
   tab = open_page()
   record_two_notes(tab)
-  saved = tab.stored(:local, "loop") else panic("nothing was saved")
+  saved = saved_text(tab)
   damaged = each(
     "nonsense",
     "",
@@ -222,8 +223,7 @@ test "a damaged save is no loop, and a new one can be recorded" {
     saved.replace(`"note":19`, `"note":24`),
   )
 
-  tab.store(:local, "loop", damaged)
-  reload(tab)
+  reload_with_loop(tab, damaged)
   expect tab.is_visible("Record a loop") and tab.count(css(".roll")) == 0
   record_two_notes(tab)
   reload(tab)

@@ -1,8 +1,8 @@
-// Helpers that read the page back, as a player would see and hear it.
-import test_tabs { BrowserTab, css, open_tab }
-import ./horn { Blast }
+// Helpers that read the page back, and change nothing. Those that work it are in playing.tests.
+import json
+import test_tabs { BrowserTab, css }
 import ./notes
-import ./speaker { Speaker }
+import ./riff { Riff }
 
 pub data DrawnCar { id: Text, note: Text, x: F64, y: F64 }
 
@@ -26,6 +26,9 @@ pub fn drawn_cars(tab: BrowserTab, only: Str = "") -> List<DrawnCar> {
   cars
 }
 
+// The notes on the cars' roofs, in the order that the cars came.
+pub fn roofs(tab: BrowserTab) -> List<Text> { tab.texts(css(".car .roundel")) }
+
 // The notes on the roofs of the cars that are honking, in alphabetical order.
 pub fn honking(tab: BrowserTab) -> List<Text> { tab.texts(css(".car.honking .roundel")).sorted() }
 
@@ -34,18 +37,22 @@ pub fn by_distance(tab: BrowserTab, note: Str, x: F64, y: F64) -> List<DrawnCar>
   drawn_cars(tab).filter(car => car.note == note).sorted_by(car => (car.x - x).hypot(car.y - y))
 }
 
-// The notes of the cars that aren't among the first `opening`, in the order that they came.
-pub fn joined(tab: BrowserTab, opening: [DrawnCar]) -> List<Text> {
-  stayed = tab.count(css(opening.map(car => "#{car.id}").join(", ")))
-  tab.texts(css(".car .roundel"))[stayed..]
+// How many of these cars are still in the picture.
+pub fn still_here(tab: BrowserTab, cars: [DrawnCar]) -> Int {
+  tab.count(css(cars.map(car => "#{car.id}").join(", ")))
+}
+
+// The notes of the cars that have come since `before` was read, in the order that they came.
+pub fn joined(tab: BrowserTab, before: [DrawnCar]) -> List<Text> {
+  roofs(tab)[still_here(tab, before)..]
 }
 
 // Counts the roofs in the picture, and compares that with every figure on the strip.
 pub fn expect_strip_matches_picture(tab: BrowserTab) {
-  roofs = tab.texts(css(".car .roundel"))
+  all = roofs(tab)
   marked = tab.texts(css(".car.leaving .roundel"))
   for note in notes.all {
-    present = roofs.count(roof => roof == notes.name(note))
+    present = all.count(roof => roof == notes.name(note))
     leaving = marked.count(roof => roof == notes.name(note))
     cell = "#stock-{note}"
     expect tab.texts(css("{cell} .count")) == ["{present}"]
@@ -55,28 +62,9 @@ pub fn expect_strip_matches_picture(tab: BrowserTab) {
   }
 }
 
-// Only C major comes, and only when the lights are changed by hand.
-pub fn open_in_the_suburbs() -> BrowserTab {
-  tab = open_tab("/")
-  tab.set_frame_rate(10)
-  tab.click("Change them on a timer")
-  tab.type("New cars come from", "The suburbs (C major)")
-  tab
+// The loop that the browser has saved, just as it was written.
+pub fn saved_text(tab: BrowserTab) -> Text {
+  tab.stored(:local, "loop") else panic("nothing was saved")
 }
 
-// A page stops its horns as it unloads, and by then it can't reach the fake speaker. Hiding it
-// first stops them while it can.
-pub fn reload(tab: BrowserTab) {
-  tab.hide()
-  tab.reload()
-  tab.show()
-}
-
-// A speaker that makes no sound. A test reads what it was asked for in `Speaker.start.calls`.
-pub data Eavesdropper {}
-
-pub Eavesdropper is Speaker {
-  fn wake(self, _volume: F64) {}
-  fn start(self, _car: Int, _blast: Blast) {}
-  fn stop(self, _car: Int) {}
-}
+pub fn saved_loop(tab: BrowserTab) -> Riff { json.decode<Riff>(saved_text(tab)) }

@@ -1,6 +1,7 @@
 import test_tabs { BrowserTab, becomes_true, css, wait }
-import ./reading { Eavesdropper, drawn_cars, joined, open_in_the_suburbs, reload }
-import ./speaker { Speaker }
+import ./playing { open_in_the_suburbs, reload, run_a_green }
+import ./reading { drawn_cars, joined }
+import ./speaker { Eavesdropper, Speaker }
 
 with test_tabs, Speaker = Eavesdropper {}
 
@@ -44,11 +45,6 @@ fn switch_in(panel: Str) -> Text { css("#{panel} [role=switch]") }
 
 fn booked(tab: BrowserTab) -> Text {
   ["songbook", "looper"].filter(panel => tab.is_checked(switch_in(panel))).join(" and ")
-}
-
-fn run_a_green(tab: BrowserTab) {
-  tab.press("l")
-  expect becomes_true(15s, () => tab.count(css(".signal.green")) == 0)
 }
 
 test "the Fifth's band comes in two greens and plays it spot on, and then the district takes over" {

@@ -1,6 +1,6 @@
 import test_tabs { becomes_true, css, open_tab, wait }
-import ./reading { Eavesdropper, drawn_cars }
-import ./speaker { Speaker }
+import ./reading { drawn_cars }
+import ./speaker { Eavesdropper, Speaker }
 
 with test_tabs, Speaker = Eavesdropper {}
 

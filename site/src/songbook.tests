@@ -1,6 +1,6 @@
 import test_tabs { css, open_tab, wait }
-import ./reading { Eavesdropper, honking }
-import ./speaker { Speaker }
+import ./reading { honking }
+import ./speaker { Eavesdropper, Speaker }
 
 with test_tabs, Speaker = Eavesdropper {}
 

@@ -1,5 +1,6 @@
 import test_tabs { css, open_tab, wait }
-import ./reading { Eavesdropper, drawn_cars }
+import ./reading { drawn_cars }
+import ./speaker { Eavesdropper }
 
 with test_tabs, Speaker = Eavesdropper {}
 

@@ -1,6 +1,6 @@
-import test_tabs { css, open_tab, wait }
-import ./reading { Eavesdropper, by_distance, drawn_cars, position }
-import ./speaker { Speaker }
+import test_tabs { css, open_tab }
+import ./reading { by_distance, drawn_cars, position }
+import ./speaker { Eavesdropper, Speaker }
 
 with test_tabs, Speaker = Eavesdropper {}
 

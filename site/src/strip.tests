@@ -1,8 +1,7 @@
-import test_tabs { BrowserTab, becomes_true, css, open_blank_tab, open_tab, wait }
-import ./reading {
-  Eavesdropper, drawn_cars, expect_strip_matches_picture, honking, joined, open_in_the_suburbs,
-}
-import ./speaker { Speaker }
+import test_tabs { BrowserTab, becomes_true, css, open_tab, wait }
+import ./playing { open_in_the_suburbs, open_touch_screen }
+import ./reading { drawn_cars, expect_strip_matches_picture, honking, joined }
+import ./speaker { Eavesdropper, Speaker }
 
 with test_tabs, Speaker = Eavesdropper {}
 
@@ -136,10 +135,7 @@ test "a calling key that outlasts its Shift doesn't honk, and a held Enter calls
 
 test "a touch calls once, even while a key is held, but not if it slides or scrolls" {
   set_time_limit(3m)
-  tab = open_blank_tab()
-  tab.add_touch_screen()
-  tab.resize(667, 375)
-  tab.visit("/")
+  tab = open_touch_screen(667, 375)
   tab.tap("Call C3")
   tab.finger_down("C4", 20.0, 80.0)
   tab.finger_down("Call D3", 10.0, 10.0, finger: 2)

@@ -1,19 +1,16 @@
 // Taps on the controls, while other fingers are down.
-import json
-import test_tabs { BrowserTab, css, open_blank_tab, wait }
-import ./reading { Eavesdropper, honking, reload }
-import ./riff { Riff }
-import ./speaker { Speaker }
+import test_tabs { BrowserTab, css, wait }
+import ./playing { open_touch_screen, reload }
+import ./reading { honking, saved_loop }
+import ./speaker { Eavesdropper, Speaker }
 
 with test_tabs, Speaker = Eavesdropper {}
 
 const timer = "Change them on a timer"
 
-fn open_touch_screen(width: Int, height: Int) -> BrowserTab {
-  tab = open_blank_tab()
-  tab.add_touch_screen()
-  tab.resize(width, height)
-  tab.visit("/")
+// The timer is turned off, unless its switch is out of sight.
+fn open_for_taps(width: Int, height: Int) -> BrowserTab {
+  tab = open_touch_screen(width, height)
   tab.set_frame_rate(10)
   if height > 500 { tab.tap(timer) }
   tab
@@ -24,13 +21,9 @@ fn tap_with_second_finger(tab: BrowserTab, target: Str) {
   tab.finger_up(finger: 2)
 }
 
-fn saved_loop(tab: BrowserTab) -> Riff {
-  json.decode<Riff>(tab.stored(:local, "loop") else panic("nothing was saved"))
-}
-
 test "“Cancel” brings the old loop back while a key is held, and the key honks on" {
   set_time_limit(3m)
-  tab = open_touch_screen(1180, 820)
+  tab = open_for_taps(1180, 820)
   for key in ["p", "z", "x", "c", "v", "p"] { tab.press(key) }
   saved = saved_loop(tab)
   tab.tap("Record a new loop")
@@ -48,7 +41,7 @@ test "“Cancel” brings the old loop back while a key is held, and the key hon
 
 test "“Loop it” and the timer's switch each act once while a key is held" {
   set_time_limit(3m)
-  tab = open_touch_screen(1180, 820)
+  tab = open_for_taps(1180, 820)
   tab.tap("Record a loop")
   tab.tap("C4")
   wait(1s)
@@ -70,7 +63,7 @@ test "“Loop it” and the timer's switch each act once while a key is held" {
 
 test "two taps that overlap on a cell call two cars, and the lights change while a key is held" {
   set_time_limit(3m)
-  tab = open_touch_screen(844, 390)
+  tab = open_for_taps(844, 390)
   tab.finger_down("C4", 20.0, 80.0)
   tab.finger_down("Call C♯4", 8.0, 8.0, finger: 2)
   tab.finger_down("Call C♯4", 22.0, 26.0, finger: 3)
@@ -83,7 +76,7 @@ test "two taps that overlap on a cell call two cars, and the lights change while
 
 test "a held key sounds on under the help, until its finger lifts" {
   set_time_limit(3m)
-  tab = open_touch_screen(1180, 820)
+  tab = open_for_taps(1180, 820)
   in_the_street = css("#traffic .honking .roundel")
   key = tab.bounding_box("D4")
   tab.finger_down("D4", 20.0, 90.0)
@@ -99,7 +92,7 @@ test "a held key sounds on under the help, until its finger lifts" {
 
 test "a finger can tap while another scrolls the page" {
   set_time_limit(3m)
-  tab = open_touch_screen(844, 390)
+  tab = open_for_taps(844, 390)
   before = tab.bounding_box("C4")
   tab.finger_down(css("#forecast"), 10.0, 10.0)
   tab.finger_move(css("#forecast"), 10.0, -20.0)

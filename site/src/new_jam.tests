@@ -1,27 +1,19 @@
 // "New jam", as the player sees it.
-import test_tabs { BrowserTab, becomes_true, css, wait }
+import test_tabs { css, wait }
+import ./notes
+import ./playing { open_in_the_suburbs, reload, reload_with_loop, run_a_green }
 import ./reading {
-  DrawnCar, Eavesdropper, drawn_cars, expect_strip_matches_picture, honking, joined,
-  open_in_the_suburbs, position, reload,
+  drawn_cars, expect_strip_matches_picture, honking, joined, position, roofs, saved_text,
+  still_here,
 }
+import ./speaker { Eavesdropper, Speaker }
 
 with test_tabs, Speaker = Eavesdropper {}
 
 const waiting = "The new jam comes as soon as nobody is honking."
 
-fn still_here(tab: BrowserTab, cars: [DrawnCar]) -> Int {
-  tab.count(css(cars.map(car => "#{car.id}").join(", ")))
-}
-
-fn roofs(tab: BrowserTab) -> List<Text> { tab.texts(css(".car .roundel")) }
-
 fn are_all_among(names: [Text], letters: Str) -> Bool {
   names.all(name => letters.split(' ').list().has(name[..name.size - 1]))
-}
-
-fn run_a_green(tab: BrowserTab) {
-  tab.press("l")
-  expect becomes_true(15s, () => tab.count(css(".signal.green")) == 0)
 }
 
 test "each new jam is all new cars from the district, and the strip counts just those" {
@@ -115,7 +107,7 @@ test "a new jam leaves the lesson, the settings and a saved loop as they were" {
   set_time_limit(3m)
   tab = open_in_the_suburbs()
   for key in ["p", "q", "t", "p"] { tab.press(key) }
-  saved = tab.stored(:local, "loop") else panic("nothing was saved")
+  saved = saved_text(tab)
   reload(tab)
   tab.click("Change them on a timer")
   tab.click("Teach me")
@@ -136,7 +128,7 @@ test "a new jam leaves the lesson, the settings and a saved loop as they were" {
   expect not tab.is_checked("Change them on a timer")
   for _ in 0..2 {
     expect tab.is_visible("Play the loop") and tab.name_of(css(".roll")) == "A loop of 2 notes"
-    expect tab.stored(:local, "loop") == saved
+    expect saved_text(tab) == saved
     reload(tab)
   }
 
@@ -187,8 +179,7 @@ const loop_with_no_gap = `{"length":3000,"cues":[{"at":0,"note":12,"length":1500
 test "a loop with no gap pauses after four seconds, and carries on in the new jam" {
   set_time_limit(3m)
   tab = open_in_the_suburbs()
-  tab.store(:local, "loop", loop_with_no_gap)
-  reload(tab)
+  reload_with_loop(tab, loop_with_no_gap)
   tab.click("Change them on a timer")
   tab.click(css("#looper [role=switch]"))
   before = drawn_cars(tab)
@@ -209,7 +200,7 @@ test "a loop with no gap pauses after four seconds, and carries on in the new ja
   expect still_here(tab, before) == 0 and honking(tab) == []
   wait(600ms)
   expect honking(tab) == ["E4"] and Speaker.start.calls.size == 6
-  expect tab.is_visible("Stop the loop") and tab.stored(:local, "loop") == loop_with_no_gap
+  expect tab.is_visible("Stop the loop") and saved_text(tab) == loop_with_no_gap
 }
 
 test "while the player keeps a new jam waiting, a tune pauses but keys and a recording don't" {
