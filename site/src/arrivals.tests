@@ -1,3 +1,4 @@
+import ./car { standing_car }
 import ./tunes { Tune }
 
 test "the opening jam is full, and has every white key" (seed: u16) {
@@ -24,13 +25,11 @@ test "an empty road lets in one car to a lane, and then waits for them to drive 
 
 test "a call comes first, then the band's notes that are furthest short, and then the district's" {
   needs = band.needs_of(Tune.fifth.arrangement().cues)
-  lane = Lane { road: :avenue, number: 0 }
-  car = Car { id: 0, kind: :sedan, note: 8, lane, nose: 0.0, goal: 0.0 }
 
   // One D♯3 and two G♯3 are short, since the second G♯3 is marked.
-  var cars: List<Car> = [car, Car { ..car, is_leaving: true }]
+  var cars: List<Car> = [standing_car(note: 8), standing_car(note: 8, is_leaving: true)]
   for note in notes.all.filter(note => note is not 3 | 8) {
-    cars += List.filled(needs[note], Car { ..car, note })
+    cars += List.filled(needs[note], standing_car(note: note))
   }
 
   var arrivals = Arrivals(1)

@@ -1,21 +1,9 @@
-import ./car { Car }
+import ./car { Car, standing_car }
 import ./casting
 import ./driver { Press }
 import ./phrase { Phrase }
-import ./roads { Lane, Spot }
+import ./roads { Spot }
 import ./tunes { Tune }
-
-fn cars_with(horns: [Note]) -> List<Car> {
-  lane = Lane { road: :avenue, number: 0 }
-  List.filled_by(horns.size, id => Car {
-    id,
-    kind: :sedan,
-    note: horns[id],
-    lane,
-    nose: 0.0,
-    goal: 0.0,
-  })
-}
 
 fn horns_for(needs: Needs) -> List<Note> {
   notes.all.flat_map(note => List.filled(needs[note], note))
@@ -38,12 +26,15 @@ test "an empty street lacks all that a tune needs" {
 
 test "a car that's busy or marked counts, and an octave doesn't" {
   needs = needs_of_tune(:fifth)
-  var cars = cars_with(horns_for(needs).filter(note => note is not 3 | 8) + [8, 20, 20, 20, 20, 20])
+  horns = horns_for(needs).filter(note => note is not 3 | 8) + [8, 20, 20, 20, 20, 20]
+  var cars = horns.map(note => standing_car(note: note))
   cars[0].is_leaving = true
   cars[1].driver = :calming(100, 415)
   expect lacking_among(cars, needs) == "Lacks D♯3 and G♯3\u{a0}×2."
-  expect lacking_among(cars + cars_with([8, 8]), needs) == "Lacks D♯3."
-  expect lacking_among(cars + cars_with([3, 8, 8]), needs) == "Everyone's here."
+  cars += List.filled(2, standing_car(note: 8))
+  expect lacking_among(cars, needs) == "Lacks D♯3."
+  cars.push(standing_car(note: 3))
+  expect lacking_among(cars, needs) == "Everyone's here."
 }
 
 test "a loop runs on into its next times round" {
@@ -113,7 +104,7 @@ type FrameLength = Int where 1 <= it <= 50
 // Plays for 30 seconds, in the order that a frame of the page does, and counts the presses that
 // didn't get their own note.
 fn count_misses(horns: [Note], take playing: Phrase, is_loop: Bool, frames: [Frame]) -> Int {
-  var cars = cars_with(horns), misses = 0, now = 0
+  var cars = horns.map(note => standing_car(note: note)), misses = 0, now = 0
   while now < 30_000 {
     for frame in frames + [:longest] {
       step = match frame {

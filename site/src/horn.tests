@@ -1,7 +1,6 @@
-import ./roads { Lane }
+import ./car { standing_car }
 
-const lane = Lane { road: :avenue, number: 1 }
-const sedan = Car { id: 1, kind: :sedan, note: 21, lane, nose: 836.0, goal: 836.0 }
+const sedan = standing_car(note: 21, nose: 836.0)
 
 test "a horn is heard on its own side, and is quieter from further off" {
   overhead = Blast(sedan, Spot { x: 800, y: 300 })

@@ -1,3 +1,4 @@
+import ./car { standing_car }
 import ./driver { Press }
 
 const lane = Lane { road: :street, number: 0 }
@@ -6,7 +7,7 @@ const lane = Lane { road: :street, number: 0 }
 fn queue() -> List<Car> {
   var cars = List<Car>()
   for id, nose in [593.0, 514.0, 186.0, 107.0] {
-    cars.push(Car { id, kind: :sedan, note: 0, lane, nose, goal: nose })
+    cars.push(standing_car(id: id, lane: lane, nose: nose))
   }
 
   mark_leavers(edit cars, :street)
