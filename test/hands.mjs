@@ -2,55 +2,37 @@
 // Plays the built page by hand, where a page test can't: with its CSS animations running, and its
 // lists really open.
 import assert from "node:assert/strict"
-import { after, test } from "node:test"
+import { test } from "node:test"
 import { setTimeout as sleep } from "node:timers/promises"
-import { openStudio } from "./studio.mjs"
-
-// If the page hangs, so would the script.
-setTimeout(() => process.exit(1), 10 * 60_000).unref()
-
-const studio = await openStudio(process.env.SITE)
-after(studio.close)
+import { Page } from "./page.mjs"
 
 const [c4, cSharp4, d4, e4] = [12, 13, 14, 16]
+const [laptop, sideways] = [[1366, 700], [844, 390]]
 const key = name => `.key[aria-label="${name}"]`
-
-// Opens the page for one test, and takes away any loop that the test saves.
-async function open(context, size, by = "mouse") {
-  const page = await studio.record(10)
-  await page.resize(...size)
-  if (by === "finger") await page.addTouchScreen()
-  context.after(async () => {
-    await page.run(() => localStorage.clear())
-    await page.send("Page.close")
-  })
-
-  return page
-}
 
 async function removeTheSharps(page) {
   await page.choose(".source select", "suburbs")
-  await page.run(() => document.querySelector(".source button").click())
+  await page.activate(".source button")
 }
 
 // Closes the recording, and returns its notes with their times.
 async function closeLoop(page) {
   await page.press("p")
-  return page.run(() => JSON.parse(Object.values(localStorage)[0]).cues)
+  return page.savedCues()
 }
 
 const holds = [
-  { by: "mouse", size: [1366, 700], light: "green", edge: "right", inside: 2, tremble: 0 },
-  { by: "mouse", size: [1366, 700], light: "red", edge: "right", inside: 1, tremble: 1 },
-  { by: "mouse", size: [1366, 700], light: "red", edge: "left", inside: 1, tremble: 1 },
-  { by: "finger", size: [844, 390], light: "green", edge: "right", inside: 2, tremble: 0 },
-  { by: "finger", size: [844, 390], light: "red", edge: "right", inside: 1, tremble: 1 },
-  { by: "finger", size: [844, 390], light: "red", edge: "left", inside: 1, tremble: 1 },
+  { by: "mouse", size: laptop, light: "green", edge: "right", inside: 2, tremble: 0 },
+  { by: "mouse", size: laptop, light: "red", edge: "right", inside: 1, tremble: 1 },
+  { by: "mouse", size: laptop, light: "red", edge: "left", inside: 1, tremble: 1 },
+  { by: "finger", size: sideways, light: "green", edge: "right", inside: 2, tremble: 0 },
+  { by: "finger", size: sideways, light: "red", edge: "right", inside: 1, tremble: 1 },
+  { by: "finger", size: sideways, light: "red", edge: "left", inside: 1, tremble: 1 },
 ]
 
 for (const { by, size, light, edge, inside, tremble } of holds) {
-  test(`a ${by} held at the ${edge} edge of a missing C♯4 on a ${light} is one press`, async context => {
-    const page = await open(context, size, by)
+  test(`a ${by} held at the ${edge} edge of a missing C♯4 on a ${light} is one press`, async () => {
+    const page = await Page.open({ size, hasTouchScreen: by === "finger" })
     await removeTheSharps(page)
     await page.press("p")
     if (light === "green") await page.press("l")
@@ -72,8 +54,8 @@ for (const { by, size, light, edge, inside, tremble } of holds) {
 }
 
 for (const by of ["mouse", "finger"]) {
-  test(`a ${by} that slides from C4 to E4 plays C4, D4 and E4, once each`, async context => {
-    const page = await open(context, [1366, 700], by)
+  test(`a ${by} that slides from C4 to E4 plays C4, D4 and E4, once each`, async () => {
+    const page = await Page.open({ size: laptop, hasTouchScreen: by === "finger" })
     const [from, to, pointer] = [await page.box(key("C4")), await page.box(key("E4")), page[by]()]
     const y = from.bottom - 30
     await page.press("p")
@@ -101,9 +83,9 @@ function keysUnderThePixels(part) {
   })
 }
 
-for (const size of [[1366, 700], [844, 390]]) {
-  test(`however a key is drawn, each pixel is on the same key, at ${size.join(" by ")}`, async context => {
-    const page = await open(context, size)
+for (const size of [laptop, sideways]) {
+  test(`however a key is drawn, each pixel is on the same key, at ${size.join(" by ")}`, async () => {
+    const page = await Page.open({ size })
     const atRest = await page.run(keysUnderThePixels, 0)
     assert.equal(new Set(atRest.join().split(",").filter(Boolean)).size, 24)
     for (const look of ["down", "sounding", "missed", "next", "dead"]) {
@@ -116,21 +98,15 @@ for (const size of [[1366, 700], [844, 390]]) {
   })
 }
 
-async function pressMiddle(page, pointer, selector) {
-  const box = await page.box(selector)
-  await pointer.down(box.left + box.width / 2, box.top + box.height / 2)
-  await pointer.up(box.left + box.width / 2, box.top + box.height / 2)
-}
-
 const openLists = page => page.run(() => document.querySelectorAll("select:open").length)
 
 for (const list of [".source select", "#songbook select"]) {
-  test(`a key that's let go while ${list} is open doesn't stick`, async context => {
-    const page = await open(context, [1366, 700])
+  test(`a key that's let go while ${list} is open doesn't stick`, async () => {
+    const page = await Page.open({ size: laptop })
     await page.press("p")
     await page.keyDown("q")
     await page.wait(0.2)
-    await pressMiddle(page, page.mouse(), list)
+    await page.click(list)
     await page.wait(0.3)
     assert.equal(await openLists(page), 1)
     await page.keyUp("q")
@@ -148,8 +124,8 @@ const [alt, shift] = [1, 8]
 
 // Each does something to a list that has the focus.
 const waysToOpen = {
-  "a click": (page, list) => pressMiddle(page, page.mouse(), list),
-  "a tap": (page, list) => pressMiddle(page, page.finger(), list),
+  "a click": (page, list) => page.click(list),
+  "a tap": (page, list) => page.click(list, page.finger()),
   "Space": page => page.press(" "),
   "Enter": page => page.press("Enter"),
   "F4": page => page.press("F4"),
@@ -165,15 +141,13 @@ function findLists(page) {
   }))
 }
 
-const focus = (page, selector) => page.run(selector => document.querySelector(selector).focus(), selector)
-
 for (const [way, openList] of Object.entries(waysToOpen)) {
-  test(`no key outlasts its hand under a list that's opened by ${way}`, async context => {
-    const page = await open(context, [1366, 700])
+  test(`no key outlasts its hand under a list that's opened by ${way}`, async () => {
+    const page = await Page.open({ size: laptop })
     const lists = await findLists(page)
     assert(lists.length >= 2)
     for (const list of lists) {
-      await focus(page, list)
+      await page.focus(list)
       for (const held of "qe") await page.keyDown(held)
       await page.wait(0.2)
       assert.equal((await page.texts(".car.honking, .key.down")).length, 4)
@@ -189,33 +163,33 @@ for (const [way, openList] of Object.entries(waysToOpen)) {
 }
 
 // A headless browser shows no menu, but a real one's takes the keyboard as a list does.
-test("the browser's own menu lets go of the keys too, but the piano has no such menu", async context => {
-  const page = await open(context, [1366, 700])
+test("the browser's own menu lets go of the keys too, but the piano has no such menu", async () => {
+  const page = await Page.open({ size: laptop })
   await page.keyDown("q")
   for (const [target, held] of [[key("E4"), 1], ["h1", 0]]) {
-    await pressMiddle(page, page.mouse("right"), target)
+    await page.click(target, page.mouse({ button: "right" }))
     await page.wait(0.2)
     assert.equal((await page.cars(".honking")).length, held)
   }
 })
 
-test("a list that stays closed doesn't disturb a held key", async context => {
-  const page = await open(context, [1366, 700], "finger")
+test("a list that stays closed doesn't disturb a held key", async () => {
+  const page = await Page.open({ size: laptop, hasTouchScreen: true })
   const box = await page.box(key("E4"))
   await page.keyDown("q")
   await page.finger(2).down(box.left + 20, box.bottom - 30)
   for (const list of await findLists(page)) {
-    await focus(page, list)
+    await page.focus(list)
     await page.press("ArrowDown")
-    await pressMiddle(page, page.finger(), list)
+    await page.click(list, page.finger())
   }
 
   await page.wait(0.5)
   assert.deepEqual((await page.cars(".honking")).map(car => car.note).sort(), ["C4", "E4"])
 })
 
-test("no letter or digit changes a closed list, however it's typed", async context => {
-  const page = await open(context, [1366, 700])
+test("no letter or digit changes a closed list, however it's typed", async () => {
+  const page = await Page.open({ size: laptop })
 
   // The second is a key that's no note, as another layout might have any letter on.
   const ways = [{}, { code: "Semicolon" }, { modifiers: shift }, { modifiers: alt }, { autoRepeat: true }]
@@ -227,7 +201,7 @@ test("no letter or digit changes a closed list, however it's typed", async conte
       for (const way of ways) {
         // A list forgets what has been typed when it loses the focus.
         await page.run(() => document.activeElement.blur())
-        await focus(page, list)
+        await page.focus(list)
         await page.press(way.modifiers === shift ? letter.toUpperCase() : letter, way)
         const chosen = await page.run(list => document.querySelector(list).value, list)
         assert.equal(chosen, last, `${letter} with ${JSON.stringify(way)} changed a list`)
@@ -236,9 +210,9 @@ test("no letter or digit changes a closed list, however it's typed", async conte
   }
 })
 
-test("the notes, L and P work from a closed list, and an open one still takes letters", async context => {
-  const page = await open(context, [1366, 700])
-  await focus(page, "#songbook select")
+test("the notes, L and P work from a closed list, and an open one still takes letters", async () => {
+  const page = await Page.open({ size: laptop })
+  await page.focus("#songbook select")
   for (const typed of "pql") await page.press(typed)
   assert.deepEqual((await closeLoop(page)).map(cue => cue.note), [c4])
   assert.deepEqual(await page.texts("#lights"), ["Brass Avenue is creeping along."])

@@ -1,14 +1,8 @@
 #!/usr/bin/env node
 // Finds where the built page's lines of text break, which a page test can't see.
 import assert from "node:assert/strict"
-import { after, test } from "node:test"
-import { openStudio } from "./studio.mjs"
-
-// If the page hangs, so would the script.
-setTimeout(() => process.exit(1), 10 * 60_000).unref()
-
-const studio = await openStudio(process.env.SITE)
-after(studio.close)
+import { test } from "node:test"
+import { Page } from "./page.mjs"
 
 // This runs in the page. For each "×" in an element, it says whether that's on its note's line. The
 // element is tried as it is and then narrower, so that each of its spaces comes to a line's end.
@@ -35,17 +29,9 @@ function timesBesideTheirNotes(selector) {
 }
 
 test("no line of what's lacking, or of the forecast, begins with ×", async () => {
-  const page = await studio.record(2)
-  for (const key of "pzsxdcvgbhnjmq2w3er5t6y7upp") {
-    await page.keyDown(key)
-    await page.keyUp(key)
-  }
-
-  await page.run(() => {
-    const tune = document.querySelector("[aria-label=Tune]")
-    tune.value = "fifth"
-    tune.dispatchEvent(new Event("change", { bubbles: true }))
-  })
+  const page = await Page.open()
+  for (const key of "pzsxdcvgbhnjmq2w3er5t6y7upp") await page.press(key)
+  await page.choose("[aria-label=Tune]", "fifth")
 
   for (const [width, height] of [[1366, 700], [390, 800]]) {
     await page.resize(width, height)

@@ -1,14 +1,8 @@
 #!/usr/bin/env node
-// Listens to the built page. `stet test --scripts` runs this, with the site's folder in SITE.
+// Listens to the built page.
 import assert from "node:assert/strict"
-import { after, test } from "node:test"
-import { openStudio } from "./studio.mjs"
-
-// If the page hangs, so would the script.
-setTimeout(() => process.exit(1), 10 * 60_000).unref()
-
-const studio = await openStudio(process.env.SITE)
-after(studio.close)
+import { test } from "node:test"
+import { record } from "./studio.mjs"
 
 const letters = "C C♯ D D♯ E F F♯ G G♯ A A♯ B".split(" ")
 const notes = [3, 4].flatMap(octave => letters.map(letter => letter + octave))
@@ -36,14 +30,14 @@ async function honk(page, key) {
   await page.keyDown(key)
   await page.wait(0.5)
   const [car] = await page.cars(".honking")
-  const cry = await page.run(() => document.querySelector(".cry")?.textContent)
+  const [cry] = await page.texts(".cry")
   await page.keyUp(key)
   await page.wait(0.8)
   return { car, cry, start, steady: [start + 0.25, start + 0.5] }
 }
 
 test("each key sounds the note on the roof of the car that answers", async () => {
-  const page = await studio.record(33)
+  const page = await record(33)
   const honks = []
   for (const key of keys) honks.push(await honk(page, key))
   const sound = await page.finish()
@@ -60,7 +54,7 @@ test("each key sounds the note on the roof of the car that answers", async () =>
 })
 
 test("a horn is heard on its own side of the pigeon, and is quieter from further off", async () => {
-  const page = await studio.record(6)
+  const page = await record(6)
   const cars = await page.cars()
   const isAlone = car => cars.every(other => other === car || other.note !== car.note)
   const car = cars.find(car => isAlone(car) && car.y > 400)
@@ -79,7 +73,7 @@ test("a horn is heard on its own side of the pigeon, and is quieter from further
 })
 
 test("the kinds of car have tones of their own", async () => {
-  const page = await studio.record(8)
+  const page = await record(8)
   const honks = []
   for (const key of "zdvme") honks.push(await honk(page, key))
   const sound = await page.finish()
@@ -116,7 +110,7 @@ function expectEndAt(sound, time) {
 }
 
 test("a horn starts with its key and stops when that's let go, each time", async () => {
-  const page = await studio.record(6)
+  const page = await record(6)
   const holds = []
   for (const seconds of [0.4, 1]) {
     const start = page.now
@@ -138,7 +132,7 @@ test("a horn starts with its key and stops when that's let go, each time", async
 
 test("a honk rises in the same way however long the sound has been on", async () => {
   for (const [key, secondsAwake] of [["z", 0], ["d", 0.02], ["m", 0.06], ["e", 0.15]]) {
-    const page = await studio.record(4)
+    const page = await record(4)
     if (secondsAwake > 0) await page.setVolume(75)
     await page.wait(secondsAwake)
     const first = await honk(page, key)
@@ -156,10 +150,9 @@ test("a honk rises in the same way however long the sound has been on", async ()
 })
 
 test("the quickest tap is heard for 0.13 seconds, and a held key for 4", async () => {
-  const page = await studio.record(8)
+  const page = await record(8)
   const tapped = page.now
-  await page.keyDown("y")
-  await page.keyUp("y")
+  await page.press("y")
   await page.wait(1.5)
   const held = page.now
   await page.keyDown("y")
@@ -171,25 +164,23 @@ test("the quickest tap is heard for 0.13 seconds, and a held key for 4", async (
 })
 
 test("a tap that comes at the end of a slow frame is still heard for 0.13 seconds", async () => {
-  const page = await studio.record(3)
+  const page = await record(3)
   await page.stall(0.1)
   const tapped = page.now
-  await page.keyDown("y")
-  await page.keyUp("y")
+  await page.press("y")
   await page.wait(0.5)
   const ending = (await page.finish()).between(tapped + 0.11, tapped + 0.13)
   expectWithin(ending.level, 0.05, 1, "the level just before the end")
 })
 
 test("however the frames fall, a tap is a whole toot, and then stops", async () => {
-  const page = await studio.record(24)
+  const page = await record(24)
   const taps = []
   for (const before of [0, 0.02, 0.04, 0.06, 0.08, 0.3]) {
     for (const after of [0, 0.06]) {
       await page.stall(before)
       taps.push({ start: page.now, before, after })
-      await page.keyDown("y")
-      await page.keyUp("y")
+      await page.press("y")
       await page.stall(after)
       await page.wait(1.5)
     }
@@ -205,13 +196,9 @@ test("however the frames fall, a tap is a whole toot, and then stops", async () 
 })
 
 test("honks that came and went while the sound was locked aren't heard afterward", async () => {
-  const page = await studio.record(3)
+  const page = await record(3)
   await page.lockSound()
-  for (const key of "qwert") {
-    await page.keyDown(key)
-    await page.keyUp(key)
-  }
-
+  for (const key of "qwert") await page.press(key)
   assert.equal((await page.cars(".honking")).length, 5)
   await page.unlockSoundAfter(0.3)
   const { start, steady } = await honk(page, "y")
@@ -222,7 +209,7 @@ test("honks that came and went while the sound was locked aren't heard afterward
 
 test("letting go of one key of a chord stops just its horn", async () => {
   for (const [released, kept] of [["C4", "D4"], ["D4", "C4"]]) {
-    const page = await studio.record(2)
+    const page = await record(2)
     for (const note of ["C4", "D4"]) await page.keyDown(keyFor(note))
     await page.wait(0.3)
     await page.keyUp(keyFor(released))
@@ -232,13 +219,13 @@ test("letting go of one key of a chord stops just its horn", async () => {
 })
 
 test("a horn doesn't stick if the page hangs", async () => {
-  const page = await studio.record(7)
+  const page = await record(7)
   await page.keyDown("y")
   expectEndAt(await page.finish(), page.now + 4.5)
 })
 
 test("half volume is a quarter of the level, and none silences even a held horn", async () => {
-  const page = await studio.record(4)
+  const page = await record(4)
   await page.setVolume(100)
   const full = await honk(page, "y")
   await page.setVolume(50)
@@ -255,7 +242,7 @@ test("half volume is a quarter of the level, and none silences even a held horn"
 
 test("even the biggest chord doesn't clip at full volume, first sound or not", async () => {
   for (const secondsAwake of [0, 0.3]) {
-    const page = await studio.record(4)
+    const page = await record(4)
     await page.setVolume(100)
     await page.movePigeon(420, 300)
     await page.wait(secondsAwake)
@@ -266,16 +253,15 @@ test("even the biggest chord doesn't clip at full volume, first sound or not", a
 })
 
 test("a saved loop is silent on a new page until P is pressed, and then is heard at once", async () => {
-  const before = await studio.record(2)
-  await before.keyDown("p")
+  const before = await record(2)
+  await before.press("p")
   await honk(before, "y")
-  await before.keyDown("p")
-  await before.finish()
+  await before.press("p")
 
-  const page = await studio.record(5)
+  const page = await record(5, { keepsLoop: true })
   await page.wait(2)
   const start = page.now
-  await page.keyDown("p")
+  await page.press("p")
   await page.wait(1)
   const sound = await page.finish()
   expectSilence(sound.between(0, start))

@@ -2,15 +2,9 @@
 // Goes through the built page's controls, including any that are added later, and expects a finger
 // to do to each just what the mouse does.
 import assert from "node:assert/strict"
-import { after, test } from "node:test"
+import { test } from "node:test"
 import { setTimeout as sleep } from "node:timers/promises"
-import { openStudio } from "./studio.mjs"
-
-// If the page hangs, so would the script.
-setTimeout(() => process.exit(1), 10 * 60_000).unref()
-
-const studio = await openStudio(process.env.SITE)
-after(studio.close)
+import { Page, middleOf } from "./page.mjs"
 
 // One cell stands for all 24.
 const controls = "button:not(.key, .strip *), #stock-13 button, [role=switch]"
@@ -45,13 +39,11 @@ function hasComeToRest() {
 // Has `use` work each control in turn, and returns what the page showed after each. It's given a
 // point on the control, and a function that holds a key with another finger.
 async function tour(use) {
-  const page = await studio.record(30)
-  await page.resize(1366, 700)
-  await page.addTouchScreen()
+  const page = await Page.open({ size: [1366, 700], hasTouchScreen: true })
 
   // With a loop and a call, every control has something to do.
   for (const key of "pzpp") await page.press(key)
-  await page.run(() => document.querySelector(".strip button").click())
+  await page.activate(".strip button")
 
   const shown = []
   for (let box; box = await page.run(goToNextControl, controls);) {
@@ -63,7 +55,8 @@ async function tour(use) {
       return page.finger(9).down(...onKey)
     }
 
-    await use({ page, box, x: box.left + box.width / 2, y: box.top + box.height / 2, hold })
+    const [x, y] = middleOf(box)
+    await use({ page, box, x, y, hold })
     if (isHolding) await page.finger(9).move(onKey[0], onKey[1] + 1)
     await page.wait(0.2)
     shown.push(await page.run(describePage))
@@ -71,26 +64,13 @@ async function tour(use) {
     await page.wait(0.6)
   }
 
-  await page.run(() => localStorage.clear())
-  await page.send("Page.close")
   return shown
 }
 
-async function press(pointer, x, y) {
-  await pointer.down(x, y)
-  await pointer.up(x, y)
-}
-
-async function slide(finger, ...points) {
-  await finger.down(...points[0])
-  for (const point of points.slice(1)) await finger.move(...point)
-  await finger.up(...points.at(-1))
-}
-
-const clicked = await tour(({ page, x, y }) => press(page.mouse(), x, y))
+const clicked = await tour(({ page, x, y }) => page.mouse().click(x, y))
 const clickedOverKey = await tour(async ({ page, x, y, hold }) => {
   await hold()
-  await press(page.mouse(), x, y)
+  await page.mouse().click(x, y)
 })
 
 test("each click changes the page, and the held key sounds through it", () => {
@@ -103,13 +83,13 @@ test("each click changes the page, and the held key sounds through it", () => {
 })
 
 test("a tap does what a click does", async () => {
-  assert.deepEqual(await tour(({ page, x, y }) => press(page.finger(), x, y)), clicked)
+  assert.deepEqual(await tour(({ page, x, y }) => page.finger().click(x, y)), clicked)
 })
 
 test("so does one that wobbles while a key is held", async () => {
   const tapped = await tour(async ({ page, x, y, hold }) => {
     await hold()
-    await slide(page.finger(), [x, y], [x + 3, y + 2])
+    await page.finger().slide([x, y], [x + 3, y + 2])
   })
 
   assert.deepEqual(tapped, clickedOverKey)
@@ -130,8 +110,8 @@ test("a finger that slides off a control, onto it, or off and back does nothing"
   const slid = await tour(async ({ page, box, x, y, hold }) => {
     const [on, off] = [[box.left + 3, y], [box.left - 4, y]]
     await hold()
-    for (const path of [[on, off], [off, on], [on, off, on]]) await slide(page.finger(), ...path)
-    await press(page.mouse(), x, y)
+    for (const path of [[on, off], [off, on], [on, off, on]]) await page.finger().slide(...path)
+    await page.mouse().click(x, y)
   })
 
   assert.deepEqual(slid, clickedOverKey)
@@ -154,7 +134,7 @@ test("nor does one that scrolls from it, or that's interrupted", async () => {
 
     await page.finger().down(x, y)
     await page.send("Input.dispatchTouchEvent", { type: "touchCancel", touchPoints: [] })
-    await press(page.mouse(), x, y)
+    await page.mouse().click(x, y)
   })
 
   assert.deepEqual(scrolled, clicked)
