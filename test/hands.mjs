@@ -4,7 +4,7 @@
 import assert from "node:assert/strict"
 import { test } from "node:test"
 import { setTimeout as sleep } from "node:timers/promises"
-import { Page } from "./page.mjs"
+import { Page, middleOf } from "./page.mjs"
 
 const [c4, cSharp4, d4, e4] = [12, 13, 14, 16]
 const [laptop, sideways] = [[1366, 700], [844, 390]]
@@ -97,6 +97,20 @@ for (const size of [laptop, sideways]) {
     }
   })
 }
+
+test("the mouse calls a car only by a click that stays on its cell, and a pen calls too", async () => {
+  const page = await Page.open({ size: laptop })
+  const middle = async selector => middleOf(await page.box(selector))
+  const [cell, nextCell, onKey] = await Promise.all([`#stock-${d4}`, `#stock-${e4}`, key("D4")].map(middle))
+  for (const path of [[cell, nextCell], [onKey, cell], [cell, nextCell, cell]]) await page.mouse().slide(...path)
+  await page.mouse({ button: "right" }).click(...cell)
+  assert.deepEqual(await page.texts("#calls"), [])
+
+  await page.mouse({ pointerType: "pen" }).click(...cell)
+  assert.deepEqual(await page.texts("#calls"), ["On their way: D4."])
+  await page.mouse().click(...cell)
+  assert.deepEqual(await page.texts("#calls"), ["On their way: D4, D4."])
+})
 
 const openLists = page => page.run(() => document.querySelectorAll("select:open").length)
 

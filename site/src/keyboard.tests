@@ -1,5 +1,7 @@
 import test_tabs { css, open_tab, wait }
+import ./playing { open_in_the_suburbs }
 import ./reading { by_distance, drawn_cars, honking, saved_loop }
+import ./speaker { Eavesdropper, Speaker }
 
 with test_tabs
 
@@ -153,6 +155,23 @@ test "holding Enter on a piano key is one press" {
   tab.key_down("enter")
   tab.key_repeat("enter")
   expect honking(tab) == ["E4"]
+}
+
+test "Enter that's held for a second is recorded as one toot" with Speaker = Eavesdropper {} {
+  tab = open_in_the_suburbs()
+  tab.press("p")
+  tab.focus("E4")
+  tab.key_down("enter")
+  for _ in 0..10 {
+    wait(100ms)
+    tab.key_repeat("enter")
+  }
+
+  tab.key_up("enter")
+  wait(1s)
+  expect Speaker.start.calls.size == 1
+  tab.press("p")
+  expect saved_loop(tab).cues.map(cue => (notes.name(cue.note), cue.length)) == [("E4", 300)]
 }
 
 // Points of the upper octave, by the key that they're on. `gap` is between C4 and D4.

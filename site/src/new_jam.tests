@@ -103,6 +103,18 @@ test "a new jam brings the cars that were called" {
   expect tab.count(css(".called, #calls")) == 0
 }
 
+test "a new jam takes all twelve calls, and their refusal doesn't come back with the next twelve" {
+  tab = open_in_the_suburbs()
+  refusal = "Only 12 calls can wait."
+  for _ in 0..13 { tab.press("shift+2") }
+  expect tab.texts(css(".calls p"))[0].ends_with(refusal)
+  tab.click("New jam")
+  expect tab.texts(css("#stock-13 .count")) == ["12"]
+  expect tab.count(css(".called, #calls")) == 0 and not tab.is_visible(refusal)
+  for _ in 0..12 { tab.press("shift+2") }
+  expect tab.texts(css("#stock-13 .called")) == ["+12"] and not tab.is_visible(refusal)
+}
+
 test "a new jam leaves the lesson, the settings and a saved loop as they were" {
   set_time_limit(3m)
   tab = open_in_the_suburbs()
@@ -153,6 +165,18 @@ test "a new jam waits for a held note, and comes once however often it was asked
   expect_strip_matches_picture(tab)
   wait(1s)
   expect tab.count(css(".roundel", text: "F♯3")) == 2
+}
+
+test "a new jam comes from the district that was chosen while it waited" {
+  tab = open_in_the_suburbs()
+  before = drawn_cars(tab)
+  tab.key_down("q")
+  tab.click("New jam")
+  tab.type("New cars come from", "The jazz club (C blues)")
+  expect tab.is_visible(waiting)
+  tab.key_up("q")
+  wait(200ms)
+  expect still_here(tab, before) == 0 and are_all_among(roofs(tab), "C D♯ F F♯ G A♯")
 }
 
 test "a tune plays on through a new jam, in time and with no note lost" {

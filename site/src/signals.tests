@@ -1,4 +1,5 @@
 import test_tabs { becomes_true, css, open_tab, wait }
+import ./playing { open_in_the_suburbs }
 import ./reading { drawn_cars }
 import ./speaker { Eavesdropper, Speaker }
 
@@ -25,6 +26,28 @@ test "with the timer off, the lights wait for the player" {
   expect tab.is_visible("Brass Avenue goes when you say.")
   tab.click("Change the lights")
   expect tab.is_visible("Brass Avenue is creeping along.") and tab.is_focused("Change the lights")
+}
+
+test "the timer stands still while it's off, and then carries on" {
+  tab = open_in_the_suburbs()
+  tab.click("Change them on a timer")
+  tab.click("New jam")
+  wait(3300ms)
+  tab.click("Change them on a timer")
+  wait(5s)
+  expect tab.is_visible("Brass Avenue goes when you say.")
+  tab.click("Change them on a timer")
+  expect tab.is_visible("Brass Avenue goes in 7 s.")
+}
+
+test "presses during a green aren't saved up for the next" {
+  tab = open_in_the_suburbs()
+  tab.press("l")
+  wait(1s)
+  tab.press("l")
+  tab.click("Change the lights")
+  wait(15s)
+  expect tab.is_visible("Reed Street goes when you say.")
 }
 
 test "cars from the jazz club bring only the blues scale" {

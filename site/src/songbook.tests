@@ -1,4 +1,5 @@
 import test_tabs { css, open_tab, wait }
+import ./playing { open_in_the_suburbs }
 import ./reading { honking }
 import ./speaker { Eavesdropper, Speaker }
 
@@ -51,6 +52,25 @@ test "a lesson gets past the notes that nobody has, and ends with a review" {
   for key in "zxdvbdbgxgvsvzxdvbdbqjbdbj".chars { tab.press("{key}") }
   expect tab.count(css(".key.next")) == 0 and tab.is_visible("Teach me")
   expect tab.texts(css("#review")) == ["14 spot on, 5 an octave off, 7 lost in traffic."]
+}
+
+test "a lesson hears the player, and not the loop" {
+  tab = open_in_the_suburbs()
+  for key in ["p", "b"] { tab.press(key) }
+  wait(1s)
+  tab.press("p")
+  tab.type("Tune", "La Cucaracha")
+  tab.click("Teach me")
+  for round in 1..=3 {
+    wait(100ms)
+    expect honking(tab) == ["G3"]
+    wait(900ms)
+    expect Speaker.start.calls.size == 1 + round
+  }
+
+  expect tab.is_visible("Press the marked key, G3. It's note 1 of 34.")
+  tab.press("b")
+  expect tab.has_text(css("#review"), "It's note 2 of 34.")
 }
 
 test "a wrong note doesn't change the tune or end its booking" {

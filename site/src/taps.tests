@@ -74,6 +74,20 @@ test "two taps that overlap on a cell call two cars, and the lights change while
   expect tab.is_visible("Brass Avenue is creeping along.") and honking(tab) == ["C4"]
 }
 
+test "a finger that moves 20 pixels on a button isn't tapping it, and one that moves 10 is" {
+  set_time_limit(3m)
+  tab = open_for_taps(1180, 820)
+  button = tab.bounding_box("Change the lights")
+  (x, y) = (button.width / 2.0, button.height / 2.0)
+  tab.finger_down("C4", 20.0, 90.0)
+  for (moved, lights) in [(20.0, "goes when you say"), (10.0, "is creeping along")] {
+    tab.finger_down("Change the lights", x, y, finger: 2)
+    tab.finger_move("Change the lights", x + moved, y, finger: 2)
+    tab.finger_up(finger: 2)
+    expect tab.is_visible("Brass Avenue {lights}.")
+  }
+}
+
 test "a held key sounds on under the help, until its finger lifts" {
   set_time_limit(3m)
   tab = open_for_taps(1180, 820)
