@@ -21,8 +21,9 @@ with Speaker = WebAudio {}
 claim never uses Jam.press except [street.press]
 claim never uses Speaker.start except [street.press]
 
-// Only this function replaces all the cars.
-claim never uses Jam.renew except [street.renew_or_wait]
+// Only one function asks for a new jam, and only one replaces all the cars.
+claim never uses Jam.ask_for_new_jam except [street.ask_for_new_jam]
+claim never uses Jam.renew except [street.try_new_jam]
 
 // Nothing else writes over the saved loop.
 claim never uses Storage.set except [looper.finish_if_closed]
@@ -35,8 +36,13 @@ task keep_time {
     step = (now - last_frame).to_int_clamped(0, driver.longest_step)
     last_frame = now
     street.advance(step)
-    songbook.advance(step)
-    looper.advance(step)
+    if not street.gridlock.pauses_playback() {
+      songbook.play_on(step)
+      looper.play_on(step)
+    }
+
+    // A recording never pauses. It goes last, so a loop that closes itself plays from the next frame.
+    looper.record_on(step)
   }
 }
 

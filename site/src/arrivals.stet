@@ -109,8 +109,8 @@ fn has_every_white_key(cars: [Car]) -> Bool {
   notes.all.all(note => notes.is_sharp(note) or cars.any(car => car.note == note))
 }
 
-// Lets a car into each of the road's lanes that has room.
-pub fn Arrivals.admit(edit self, edit cars: List<Car>, road: Road) {
+// Lets a car into each of the road's lanes that has room. With `keeps_calls`, they take no call.
+pub fn Arrivals.admit(edit self, edit cars: List<Car>, road: Road, keeps_calls: Bool = false) {
   claim cars.size >= old cars.size and every at, car in old cars { identical(cars[at], car) }
 
   // The new ones take the next ids in turn.
@@ -121,44 +121,35 @@ pub fn Arrivals.admit(edit self, edit cars: List<Car>, road: Road) {
   claim every at in old cars.size..cars.size { is_fresh(cars[at]) }
   claim if forecast.is_whole(old cars, road.other()) { forecast.is_whole(cars, road.other()) }
 
-  // They take the calls, and once there are none, what the band is short of.
-  claim answers_calls(old self, self, cars) and @booking == old @booking
-  claim every at in old cars.size + old @calls.size..cars.size {
+  // They take the calls, and once there are none to take, what the band is short of.
+  spec calls_to_take = if keeps_calls { 0 } else { old @calls.size }
+  claim if keeps_calls { @calls == old @calls } else { answers_calls(old self, self, cars) }
+  claim @booking == old @booking
+  claim every at in old cars.size + calls_to_take..cars.size {
     if @booking is some(booking) { band.suits(booking.needs, cars[..at], cars[at].note) }
   }
 
   for lane in road.lanes() {
-    if @next_car(cars, lane) is some(car) { cars.push(car) }
+    if @next_car(cars, lane, keeps_calls: keeps_calls) is some(car) { cars.push(car) }
   }
 }
 
-// The same, as if no call were waiting.
-pub fn Arrivals.admit_keeping_calls(edit self, edit cars: List<Car>, road: Road) {
-  claim @calls == old @calls
-  claim every at in old cars.size..cars.size {
-    if @booking is some(booking) { band.suits(booking.needs, cars[..at], cars[at].note) }
-  }
-
-  kept = replace(edit @calls, [])
-  @admit(edit cars, road)
-  @calls = kept
-}
-
-fn Arrivals.next_car(edit self, cars: [Car], lane: Lane) -> Car? {
+fn Arrivals.next_car(edit self, cars: [Car], lane: Lane, keeps_calls: Bool = false) -> Car? {
   claim match result {
     some(car) =>
       @last_id == old @last_id + 1 and car.id == @last_id and car.lane == lane and is_fresh(car)
     none => @last_id == old @last_id
   }
 
+  spec takes_a_call = not keeps_calls and not old @calls.is_empty()
   claim @booking == old @booking
-  claim if result is some(car) and not old @calls.is_empty() {
+  claim if result is some(car) and takes_a_call {
     car.note == old @calls[0] and @calls == (old @calls)[1..]
   } else {
     @calls == old @calls
   }
 
-  claim if result is some(car) and old @calls.is_empty() and @booking is some(booking) {
+  claim if result is some(car) and not takes_a_call and @booking is some(booking) {
     band.suits(booking.needs, cars, car.note)
   }
 
@@ -169,7 +160,7 @@ fn Arrivals.next_car(edit self, cars: [Car], lane: Lane) -> Car? {
   room = try traffic.room_in(cars, lane)
   if not fits(:sedan, room) { return none }
 
-  note = @next_note(cars)
+  note = @next_note(cars, keeps_calls)
   kinds = Kind.all.filter(kind => kind.lowest <= note <= kind.highest and fits(kind, room))
   kind = @dice.choice(kinds) else panic("a sedan can have any note")
   goal = traffic.resting_place(lane.road, room, kind.length)
@@ -180,8 +171,8 @@ fn Arrivals.next_car(edit self, cars: [Car], lane: Lane) -> Car? {
 fn fits(kind: Kind, room: F64) -> Bool { kind.length / 2.0 + label_margin <= room }
 
 // A call comes first, then the band, and then whatever the district sends.
-fn Arrivals.next_note(edit self, cars: [Car]) -> Note {
-  if not @calls.is_empty() { return @calls.remove(0) }
+fn Arrivals.next_note(edit self, cars: [Car], keeps_calls: Bool) -> Note {
+  if not keeps_calls and not @calls.is_empty() { return @calls.remove(0) }
   if @booking is some(booking) and band.most_wanted(booking.needs, cars) is some(note) {
     return note
   }

@@ -21,8 +21,8 @@ pub type Jam {
   // The road that has the green light, or gets the next one.
   pub readonly turn: Road = :avenue,
   pub readonly lights: Lights = :red(red_time),
-  // Whether a new jam has been asked for, and is waiting for the honks to end.
-  pub readonly awaits_new_jam: Bool = false,
+  // If a new jam has been asked for, how many milliseconds it has waited for the honks to end.
+  new_jam_wait: Int? = none,
   arrivals: Arrivals,
 }
   // No two cars share an id, and the one that came first is listed first.
@@ -88,13 +88,15 @@ pub type Jam {
   // A call only goes when a car joins with its note, and each car that joins takes the oldest. But
   // once a new jam has been asked for, every call is kept until it comes.
   claim every method except [call, cancel_calls] {
-    if @awaits_new_jam {
+    if @new_jam_wait is not none {
       @arrivals.calls == old @arrivals.calls
     } else {
       answers_calls(old @arrivals, @arrivals, @cars)
     }
   }
-  claim every method except [renew] { @awaits_new_jam == old @awaits_new_jam }
+  claim every method except [ask_for_new_jam, renew] {
+    (@new_jam_wait is none) == (old @new_jam_wait is none)
+  }
   claim if @arrivals.booking is some(booking) { booking.needs.sum() <= 30 }
   claim every method except [book, end_booking] { @arrivals.booking == old @arrivals.booking }
 
@@ -108,42 +110,11 @@ spec fn is_same_street(was: Jam, jam: Jam) -> Bool {
 
 pub fn Jam.new(seed: Int) -> Jam {
   claim result.arrivals.calls.is_empty() and result.arrivals.booking is none
-  claim not result.awaits_new_jam
+  claim not result.awaits_new_jam()
 
   var arrivals = Arrivals(seed)
   cars = arrivals.opening_jam()
   Jam { cars, arrivals }
-}
-
-// Replaces every car. While any is honking, that car mustn't leave, so this returns false and the
-// calls are kept for a later try.
-pub fn Jam.renew(edit self) -> Bool {
-  claim result == every car in old @cars { car.driver is not :honking(_, _) }
-  claim result or identical(self, Jam { ..old self, awaits_new_jam: true })
-  claim @district() == old @district()
-  claim if result {
-    @lights == :red(10_000) and @turn == :avenue and every car in @cars {
-      car.driver is :rested and every was in old @cars { was.id != car.id }
-    }
-  }
-
-  // Every call that's waiting has its own car in the new jam.
-  claim if result {
-    not @awaits_new_jam and @calls().is_empty() and every turn, note in old @calls() {
-      any car in @cars {
-        car.id == old @arrivals.last_id + 1 + turn and car.note == note
-      }
-    }
-  }
-
-  @awaits_new_jam = @cars.any(car => car.is_honking())
-  if @awaits_new_jam { return false }
-
-  // Calls are answered first, and on the street they're clear of the first green.
-  @cars = @arrivals.fill_lanes(:street)
-  @turn = :avenue
-  @lights = :red(red_time)
-  true
 }
 
 pub fn Jam.district(self) -> District { @arrivals.district }
@@ -273,6 +244,7 @@ pub fn Jam.advance(edit self, step: Step) {
 
   if @lights is :green { @let_traffic_through(step) }
   @cars = @cars.map(car => Car { ..car, driver: car.driver.after(step) })
+  @new_jam_wait = @new_jam_wait.map(waited => waited + step)
 }
 
 // A green lasts until all of its leavers have gone, so the strip's forecast always comes true.
@@ -294,12 +266,7 @@ fn Jam.let_traffic_through(edit self, step: Step) {
 
   // Taking cars away keeps the rest in order. Without this step, the proof needs a long search.
   prove are_in_order(@cars, @arrivals.last_id)
-  if @awaits_new_jam {
-    @arrivals.admit_keeping_calls(edit @cars, @turn)
-  } else {
-    @arrivals.admit(edit @cars, @turn)
-  }
-
+  @arrivals.admit(edit @cars, @turn, keeps_calls: @awaits_new_jam())
   if @are_leavers_moving() { return }
 
   // The forecast moves on to the next green without waiting for the other cars to pull up.
@@ -308,4 +275,58 @@ fn Jam.let_traffic_through(edit self, step: Step) {
     @lights = :red(red_time)
     @turn = @turn.other()
   }
+}
+
+// A new jam goes from the click to the new cars like this.
+// 1. The click calls `ask_for_new_jam`, which starts the wait.
+// 2. The page tries `renew` at once, and again after each frame.
+// 3. Until that works, `advance` counts the wait and keeps the calls from the cars that join. If
+//    the wait grows long, the page's clock sees `pauses_playback`.
+
+// Asking again adds nothing, and doesn't start the wait over.
+pub fn Jam.ask_for_new_jam(edit self) {
+  claim identical(self, Jam { ..old self, new_jam_wait: some(old @new_jam_wait else 0) })
+
+  if @new_jam_wait is none { @new_jam_wait = 0 }
+}
+
+pub fn Jam.awaits_new_jam(self) -> Bool { @new_jam_wait is not none }
+
+// By now, only later presses are keeping the new jam waiting. A tune or a loop could do that for
+// ever, so they pause until it comes.
+pub fn Jam.pauses_playback(self) -> Bool {
+  @new_jam_wait is some(waited) and waited >= driver.longest_honk
+}
+
+// Replaces every car, if that has been asked for and none is honking. Returns whether it did.
+pub fn Jam.renew(edit self) -> Bool {
+  spec is_quiet = every car in old @cars { car.driver is not :honking(_, _) }
+  claim result == (old @awaits_new_jam() and is_quiet)
+  claim result or identical(self, old self)
+
+  // The cars are all new and rested, and the lights start over. The district is kept.
+  claim @district() == old @district()
+  claim if result {
+    @lights == :red(10_000) and @turn == :avenue and every car in @cars {
+      car.driver is :rested and every was in old @cars { was.id != car.id }
+    }
+  }
+
+  // The wait is over, and every call that was waiting has its own car.
+  claim if result {
+    not @awaits_new_jam() and @calls().is_empty() and every turn, note in old @calls() {
+      any car in @cars {
+        car.id == old @arrivals.last_id + 1 + turn and car.note == note
+      }
+    }
+  }
+
+  if not @awaits_new_jam() or @cars.any(car => car.is_honking()) { return false }
+
+  // Calls are answered first, and on Reed Street they're clear of the first green.
+  @cars = @arrivals.fill_lanes(:street)
+  @turn = :avenue
+  @lights = :red(red_time)
+  @new_jam_wait = none
+  true
 }

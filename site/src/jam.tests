@@ -107,6 +107,12 @@ test "a car that honks with one wheel out of the picture stays until its honk is
   expect not ids(jam.cars).has(leaver.id)
 }
 
+// Does as a click on "New jam" does, and returns whether the new jam came at once.
+fn ask_and_renew(edit jam: Jam) -> Bool {
+  jam.ask_for_new_jam()
+  jam.renew()
+}
+
 fn make(move: Move, edit jam: Jam) {
   match move {
     :hold(note) => _ = jam.press(Press { note, hand: :key(note) }, middle)
@@ -121,7 +127,7 @@ fn make(move: Move, edit jam: Jam) {
     :cancel_calls => jam.cancel_calls()
     :book(tune) =>
       jam.book(Booking { act: :songbook, needs: band.needs_of(tune.arrangement().cues) })
-    :renew => _ = jam.renew()
+    :renew => _ = ask_and_renew(edit jam)
     :wait(frames, step) => for _ in 0..frames { jam.advance(step) }
   }
 }
@@ -245,7 +251,7 @@ test "a new jam fills the lanes from the district, at any point of a red or a gr
       jam.advance(100)
     }
 
-    expect jam.renew() and jam.lights == :red(10_000) and jam.turn == :avenue
+    expect ask_and_renew(edit jam) and jam.lights == :red(10_000) and jam.turn == :avenue
     expect_filled(jam)
     expect jam.cars.all(car => not before.has(car.id) and car.note % 12 is 0 | 2 | 4 | 7 | 9)
     expect jam.cars.count(car => car.is_leaving) == 6
@@ -257,10 +263,23 @@ test "a new jam is refused while a car is honking, but not while its driver calm
   _ = jam.press(Press { note: 12, length: 200 }, middle)
   jam.advance(100)
   before = copy jam.cars
-  expect not jam.renew() and jam.cars == before
+  expect not ask_and_renew(edit jam) and jam.cars == before
   jam.advance(100)
   expect not jam.cars.all(car => car.is_rested())
   expect jam.renew() and jam.cars.all(car => car.is_rested())
+}
+
+test "a new jam comes only if it's asked for, and pauses playback from four seconds until it does" {
+  var jam = Jam(1)
+  expect not jam.renew() and jam.cars == Jam(1).cars
+  for _ in 0..40 {
+    jam.ask_for_new_jam()
+    expect not jam.pauses_playback()
+    jam.advance(100)
+  }
+
+  expect jam.pauses_playback()
+  expect jam.renew() and not jam.pauses_playback() and not jam.renew()
 }
 
 test "a new jam answers each waiting call once, in order, with cars that aren't about to leave" {
@@ -268,7 +287,7 @@ test "a new jam answers each waiting call once, in order, with cars that aren't 
   jam.set_district(:suburbs)
   called: List<Note> = [1, 22, 1, 1, 3, 6, 8, 10, 13, 15, 18, 20]
   for note in called { expect jam.call(note) }
-  expect jam.renew() and jam.calls().is_empty()
+  expect ask_and_renew(edit jam) and jam.calls().is_empty()
   expect jam.cars[..12].map(car => car.note) == called
   expect not jam.cars[12..].any(car => notes.is_sharp(car.note))
   expect not jam.cars[..9].any(car => car.is_leaving)
@@ -280,7 +299,7 @@ test "a new jam has all of a tune's band, even without its marked cars" (seed: u
   for tune in Tune.all {
     needs = band.needs_of(tune.arrangement().cues)
     jam.book(Booking { act: :songbook, needs })
-    expect jam.renew() and jam.is_booked(:songbook)
+    expect ask_and_renew(edit jam) and jam.is_booked(:songbook)
     expect_filled(jam)
     expect band.lacks(needs, tally.take_stock(jam.cars.filter(car => not car.is_leaving))) == []
   }
@@ -295,7 +314,7 @@ test "whatever happens while a new jam waits, it brings every call that wasn't c
   var jam = Jam(seed), called: List<Note> = [first]
   expect jam.call(first)
   make(:hold(12), edit jam)
-  expect not jam.renew()
+  expect not ask_and_renew(edit jam)
   jam.change_lights()
   for move in moves.filter(move => move is not :renew) {
     if move is :call(note) and called.size < 12 { called.push(note) }
@@ -313,9 +332,10 @@ test "a car that joins while a new jam waits gets the booking's note, and not a 
   jam.book(Booking { act: :pedal, needs: List.filled(23, 0) + [30] })
   for _ in 0..11 { expect jam.call(1) }
   make(:hold(12), edit jam)
-  expect not jam.renew() and jam.call(6) and not jam.call(6)
+  expect not ask_and_renew(edit jam) and jam.call(6) and not jam.call(6)
   expect next_to_join(edit jam, 6).all(note => note == 23)
-  expect jam.renew() and jam.cars[..13].map(car => car.note) == List.filled(11, 1) + [6, 23]
+  expect ask_and_renew(edit jam)
+    and jam.cars[..13].map(car => car.note) == List.filled(11, 1) + [6, 23]
 
   // The new jam's own greens take calls again.
   expect jam.call(3) and next_to_join(edit jam, 1)[0] == 3

@@ -23,8 +23,9 @@ live needs = @kept_loop.map(band.needs_of_loop)
 fn load() -> Riff? { json.try_decode<Riff>(try Storage.get(:local, storage_key)) }
 
 // Only closing a loop saves it, or an older loop in this tab could replace another tab's newer one.
-fn finish_if_closed(was_recording: Bool) {
-  if was_recording and @state.mode is :playing(_) and @state.kept is some(closed) {
+// So this is only for a pedal that was recording until just now.
+fn finish_if_closed() {
+  if @state.mode is :playing(_) and @state.kept is some(closed) {
     @is_unsaved = not Storage.set(:local, storage_key, json.encode(closed))
     street.end_booking(:pedal)
   }
@@ -35,7 +36,7 @@ pub fn stomp() {
   sound.wake()
   was_recording = @state.mode is :recording(_)
   @state.stomp()
-  finish_if_closed(was_recording)
+  if was_recording { finish_if_closed() }
 }
 
 pub fn arm() { @state.arm() }
@@ -44,12 +45,15 @@ pub fn hear_press(press: Press) { @state.press(press) }
 
 pub fn hear_release(hand: Hand) { @state.release(hand) }
 
-pub fn advance(step: Step) {
-  if street.is_hushing and @state.mode is :playing(_) { return }
-  was_recording = @state.mode is :recording(_)
-  due = @state.advance(step)
-  finish_if_closed(was_recording)
-  for press in due { _ = street.press(press) }
+pub fn play_on(step: Step) {
+  if @state.mode is not :playing(_) { return }
+  for press in @state.advance(step) { _ = street.press(press) }
+}
+
+pub fn record_on(step: Step) {
+  if @state.mode is not :recording(_) { return }
+  _ = @state.advance(step)
+  finish_if_closed()
 }
 
 live label = match @state.mode {

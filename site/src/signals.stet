@@ -56,7 +56,7 @@ pub view LightControls() {
           for district in District.all { <option value={district.name}>{district.title}</option> }
         </select>
       </label>
-      <button class.waiting={street.wants_new_jam} on.click={street.ask_for_new_jam()}>
+      <button class.waiting={street.awaits_new_jam} on.click={street.ask_for_new_jam()}>
         "New jam"
       </button>
     </div>

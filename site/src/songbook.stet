@@ -30,8 +30,7 @@ fn begin(take next: Mode) {
   @answers.clear()
 }
 
-pub fn advance(step: Step) {
-  if street.is_hushing { return }
+pub fn play_on(step: Step) {
   due: List<Press> = if edit @mode is :listening(playing) { playing.play(step) } else { [] }
   for press in due {
     played = street.press(press)

@@ -43,7 +43,7 @@ pub view Stage() {
     <Scenery/>
     <Traffic/>
     <p id="caption">
-      if street.wants_new_jam {
+      if street.awaits_new_jam {
         "The new jam comes as soon as nobody is honking."
       } else {
         {street.latest?.caption() else "Press a key to honk. Click the street to move the pigeon."}

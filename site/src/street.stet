@@ -21,9 +21,6 @@ pub var latest: Answer? = none
 pub var speech = Bubbles()
 var was_call_refused = false
 
-// How long a new jam has been waiting for the honks to end, in milliseconds.
-var new_jam_wait = 0
-
 pub live stocks = tally.take_stock(@gridlock.cars)
 pub live calls: List<Note> = @gridlock.calls()
 pub live is_green = @gridlock.lights is :green
@@ -35,11 +32,7 @@ pub live sounding = @honking.filter_map(car => car.driver.answering())
 // A refusal is only worth explaining until there's room for another call.
 pub live is_refusing = @was_call_refused and @calls.size == arrivals.most_calls
 
-pub live wants_new_jam = @gridlock.awaits_new_jam
-
-// By now, only later presses are keeping a new jam waiting. A tune or a loop could do that for
-// ever, so they pause until it comes.
-pub live is_hushing = @new_jam_wait >= driver.longest_honk
+pub live awaits_new_jam = @gridlock.awaits_new_jam()
 
 pub fn press(key: Press) -> Answer {
   // The jam gets this press just once.
@@ -78,23 +71,26 @@ pub fn set_district(district: District) { @gridlock.set_district(district) }
 
 pub fn set_timer(is_on: Bool) { @is_on_timer = is_on }
 
-// It comes as soon as nobody is honking, which is often at once.
-pub fn ask_for_new_jam() { renew_or_wait(@new_jam_wait) }
+// It comes as soon as nobody is honking, which is often at once. The end of jam.stet says how.
+pub fn ask_for_new_jam() {
+  @gridlock.ask_for_new_jam()
+  try_new_jam()
+}
 
-fn renew_or_wait(waited: Int) {
+fn try_new_jam() {
   // These are all that can start a stopped loop, or replace the one that's kept or saved.
   claim never uses Pedal.stomp
   claim never uses Pedal.advance
   claim never uses Pedal.new
   claim never uses Storage.set
 
-  @new_jam_wait = if @gridlock.renew() { 0 } else { waited }
+  _ = @gridlock.renew()
 }
 
 pub fn advance(step: Step) {
   if @is_on_timer { @gridlock.run_timer(step) }
   @gridlock.advance(step)
-  if @wants_new_jam { renew_or_wait(@new_jam_wait + step) }
+  if @awaits_new_jam { try_new_jam() }
   still_honking = @honking.map(car => car.id)
   sound.keep_only(still_honking)
   @speech.keep_only(still_honking)
