@@ -1,19 +1,17 @@
 // A keyboard made of gridlocked cars.
-import browser
-import ./driver { Press }
+import ./driver
+import ./hands { Hands }
 import ./help { Help }
 import ./jam { Jam }
 import ./keyboard { Keyboard }
 import ./signals { LightControls }
 import ./looper { Looper }
-import ./player
 import ./songbook { Songbook }
 import ./sound { Volume }
 import ./speaker { Speaker, WebAudio }
 import ./stage { Stage }
 import ./street
 import ./strip { Bulletin }
-import ./taps
 
 with Speaker = WebAudio {}
 
@@ -41,47 +39,14 @@ task keep_time {
       looper.play_on(step)
     }
 
-    // A recording never pauses. It goes last, so a loop that closes itself plays from the next frame.
+    // A recording never pauses. It goes last, so a loop that closes itself plays from the next
+    // frame.
     looper.record_on(step)
   }
 }
 
-fn key_down(event: KeyEvent) {
-  if event.ctrl or event.meta or event.alt { return }
-
-  // A list that has the focus would jump to the option that starts with this letter.
-  // Space is left alone, since it opens the list.
-  is_character = event.key.char_count() == 1 and event.key != " "
-  if event.in_text_field and is_character { event.prevent_default() }
-
-  note = keyboard.note_for(event.code)
-  if note is none and event.code is not "KeyL" | "KeyP" { return }
-  event.prevent_default()
-  if event.repeat { return }
-  match note {
-    some(called) if event.shift => street.call(called)
-    some(played) => player.press(Press { note: played, hand: :key(played) })
-    none if event.code == "KeyL" => street.change_lights()
-    none if event.shift => looper.arm()
-    none => looper.stomp()
-  }
-}
-
-fn key_up(event: KeyEvent) {
-  if keyboard.note_for(event.code) is some(note) { player.release(:key(note)) }
-}
-
 view Page() {
-  // A finger only unlocks a phone's sound as it lifts.
-  <main
-    class="dark"
-    on.mount={taps.listen(element)}
-    on.keydown={key_down(event)}
-    on.keyup={key_up(event)}
-    on.pointerup={sound.wake()}
-    // The browser's menu takes the keyboard's events. A finger's long press seldom opens it.
-    on.contextmenu={if not event.touch { player.release_all() }}
-  >
+  <Hands class="dark">
     <header>
       <h1>"Traffic Jam " <span>"Horn Section"</span></h1>
       <p>"Every car has one note. Play it, and the rested driver nearest the pigeon honks."</p>
@@ -99,5 +64,5 @@ view Page() {
       <Looper/>
       <footer><Volume/><Help/></footer>
     </aside>
-  </main>
+  </Hands>
 }

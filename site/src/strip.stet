@@ -81,7 +81,6 @@ view Cell(stock: Stock) {
       on.pointerleave={@pointer = none}
       on.pointerup={if @pointer.take() == event.id { street.call(stock.note) }}
       on.click={if event.click_count == 0 or event.pen { street.call(stock.note) }}
-      on.keydown={if event.repeat and event.key == "Enter" { event.prevent_default() }}
     >
       <span class="tag">
         {notes.letter(stock.note)}
