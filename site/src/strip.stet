@@ -1,7 +1,7 @@
 // The strip shows the notes on hand, and which of them the green light takes away. Each of its
 // cells calls a car.
 import ./arrivals { most_calls }
-import ./notes
+import ./notes { Note }
 import ./street
 import ./tally { Stock }
 
@@ -58,9 +58,6 @@ pub view Strip(stocks: [Stock]) {
 }
 
 view Cell(stock: Stock) {
-  // The mouse, if it went down here. One that slides up from the keys calls nobody as it lifts.
-  var pointer: Int? = none
-
   live called = street.calls.count(note => note == stock.note)
   live on_their_way = if @called > 0 { ", {@called} called" } else { "" }
 
@@ -71,17 +68,7 @@ view Cell(stock: Stock) {
     class.last-call={stock.is_last_call()}
     aria-label="{notes.name(stock.note)}: {stock.present.with_noun("car", "cars")}, {stock.leaving} leaving{@on_their_way}"
   >
-    // A finger, a pen, Enter and screen readers all call by their click.
-    <button
-      class="plain"
-      aria-label="Call {notes.name(stock.note)}"
-      on.pointerdown={
-        if event.button == 0 and not (event.touch or event.pen) { @pointer = event.id }
-      }
-      on.pointerleave={@pointer = none}
-      on.pointerup={if @pointer.take() == event.id { street.call(stock.note) }}
-      on.click={if event.click_count == 0 or event.pen { street.call(stock.note) }}
-    >
+    <CallButton note={stock.note}>
       <span class="tag">
         {notes.letter(stock.note)}
         if stock.leaving > 0 { <b class="loss">"−{stock.leaving}"</b> }
@@ -91,6 +78,26 @@ view Cell(stock: Stock) {
       </span>
       <span class="count">{stock.present}</span>
       if @called > 0 { <span class="called">"+{@called}"</span> }
-    </button>
+    </CallButton>
   </li>
+}
+
+// It calls at a click, unless that's the mouse's. The browser also clicks for a mouse that has left
+// the cell and come back, and that mustn't call. So the mouse is followed from its press to its
+// lift.
+view CallButton(note: Note, children: view()) {
+  // The mouse, if it went down here and hasn't left.
+  var mouse: Int? = none
+
+  <button
+    class="plain"
+    aria-label="Call {notes.name(note)}"
+    // A click with no count is Enter's, a screen reader's, or one that taps.stet made for a finger.
+    on.click={if event.click_count == 0 or event.pen { street.call(note) }}
+    on.pointerdown={if event.button == 0 and not (event.touch or event.pen) { @mouse = event.id }}
+    on.pointerleave={@mouse = none}
+    on.pointerup={if @mouse.take() == event.id { street.call(note) }}
+  >
+    children()
+  </button>
 }

@@ -1,5 +1,6 @@
 // A finger's taps on the buttons, switches and cells. A browser makes no click of a touch that
-// overlaps another, so the page makes the click for every tap, in place of the browser's.
+// overlaps another, so the page makes the click for every tap, in place of the browser's. Its
+// `click_count` is 0, as Enter's is.
 //
 // It goes by touch events, since pointer events stop for all fingers while any of them scrolls.
 import browser
