@@ -30,3 +30,24 @@ pub spec fn is_only_of(cars: [Car], road: Road) -> Bool {
     if car.is_leaving { car.lane.road == road }
   }
 }
+
+// Whether no car has joined the forecast or dropped out of it, unless its last car has gone.
+pub spec fn holds_still(before: [Car], after: [Car]) -> Bool {
+  if any car in after { is_marked(before, car.id) } {
+    every car in after { car.is_leaving == is_marked(before, car.id) }
+  }
+}
+
+// Whether each of the road's marked cars was marked before.
+pub spec fn marks_no_more(before: [Car], after: [Car], road: Road) -> Bool {
+  every car in after {
+    if car.is_leaving and car.lane.road == road { is_marked(before, car.id) }
+  }
+}
+
+// Whether all of the road's cars that were marked have gone.
+pub spec fn has_come_true(before: [Car], after: [Car], road: Road) -> Bool {
+  every car in after {
+    if car.lane.road == road { not is_marked(before, car.id) }
+  }
+}

@@ -25,6 +25,7 @@ pub type Jam {
   new_jam_wait: Int? = none,
   arrivals: Arrivals,
 }
+  // ## The cars
   // No two cars share an id, and the one that came first is listed first.
   claim are_in_order(@cars, @arrivals.last_id)
   // An id always means the same car. It isn't used again, even once that car has gone.
@@ -44,46 +45,46 @@ pub type Jam {
         or any car in @cars { car.id == was.id }
     }
   }
-  // Nothing moves or removes a honking car. Only time and a hand that lets go can change its honk.
+  // A car never leaves in the middle of a honk. It doesn't even move.
   claim every method {
     every was in old @cars {
       was.driver is not :honking(_, _)
         or any car in @cars { car.id == was.id and identical(car.nose, was.nose) }
     }
   }
+  // Only time and a hand that lets go can change its honk.
   claim every method except [release, advance] {
     every was in old @cars {
       was.driver is not :honking(_, _)
         or any car in @cars { car.id == was.id and car.driver == was.driver }
     }
   }
-  // The forecast is of the next green, or else of what this one has yet to take.
+
+  //
+  // ## The forecast
+
+  // It's of the next green, or else of what this one has yet to take.
   claim match @lights {
     :red(_) => forecast.is_whole(@cars, @turn)
     :green => forecast.is_only_of(@cars, @turn) or forecast.is_whole(@cars, @turn.other())
   }
-  // It never changes under the player. Until its last car has gone, no car joins it or drops out.
-  claim every method {
-    if any car in @cars { forecast.is_marked(old @cars, car.id) } {
-      every car in @cars { car.is_leaving == forecast.is_marked(old @cars, car.id) }
-    }
-  }
+  // It never changes under the player.
+  claim every method { forecast.holds_still(old @cars, @cars) }
   // Once it's a road's turn, it's too late to mark any more of its cars.
-  claim every method except [renew] {
-    every car in @cars {
-      if car.is_leaving and car.lane.road == old @turn { forecast.is_marked(old @cars, car.id) }
-    }
-  }
+  claim every method except [renew] { forecast.marks_no_more(old @cars, @cars, old @turn) }
   // The turn passes just as a green ends, and by then that green has taken all of its cars.
   claim every method except [renew] {
     if old @lights is :green and @lights is :red(_) {
-      @turn != old @turn and every car in @cars {
-        if car.lane.road == old @turn { not forecast.is_marked(old @cars, car.id) }
-      }
+      @turn != old @turn and forecast.has_come_true(old @cars, @cars, old @turn)
     } else {
       @turn == old @turn
     }
   }
+
+  //
+  // ## The calls
+
+  // Up to 12 can wait.
   claim @arrivals.calls.size <= 12
   // A call only goes when a car joins with its note, and each car that joins takes the oldest. But
   // once a new jam has been asked for, every call is kept until it comes.
@@ -94,21 +95,25 @@ pub type Jam {
       answers_calls(old @arrivals, @arrivals, @cars)
     }
   }
+
+  //
+  // ## The booking
+
+  // It's for at most 30 cars.
+  claim if @arrivals.booking is some(booking) { booking.needs.sum() <= 30 }
+  // It stands until it's replaced or ended, even through a new jam.
+  claim every method except [book, end_booking] { @arrivals.booking == old @arrivals.booking }
+
+  //
+  // ## A new jam
+
+  // Nothing else starts its wait, or ends it.
   claim every method except [ask_for_new_jam, renew] {
     (@new_jam_wait is none) == (old @new_jam_wait is none)
   }
-  claim if @arrivals.booking is some(booking) { booking.needs.sum() <= 30 }
-  claim every method except [book, end_booking] { @arrivals.booking == old @arrivals.booking }
-
-// Whether nothing has changed but what's to come.
-spec fn is_same_street(was: Jam, jam: Jam) -> Bool {
-  identical(jam.cars, was.cars)
-    and (jam.lights, jam.turn) == (was.lights, was.turn)
-    and jam.arrivals.last_id == was.arrivals.last_id
-    and jam.arrivals.district == was.arrivals.district
-}
 
 pub fn Jam.new(seed: Int) -> Jam {
+  // The page opens with nothing called, booked or asked for.
   claim result.arrivals.calls.is_empty() and result.arrivals.booking is none
   claim not result.awaits_new_jam()
 
@@ -117,63 +122,11 @@ pub fn Jam.new(seed: Int) -> Jam {
   Jam { cars, arrivals }
 }
 
-pub fn Jam.district(self) -> District { @arrivals.district }
-
-pub fn Jam.set_district(edit self, district: District) {
-  claim identical(@cars, old @cars)
-
-  @arrivals.district = district
-}
-
-pub fn Jam.calls(self) -> [Note] { @arrivals.calls }
-
-// Returns false if too many calls are waiting already.
-pub fn Jam.call(edit self, note: Note) -> Bool {
-  claim result == (old @calls().size < 12)
-  claim @calls() == if result { old @calls() + [note] } else { old @calls() }
-  claim is_same_street(old self, self)
-
-  if @arrivals.calls.size >= most_calls { return false }
-  @arrivals.calls.push(note)
-  true
-}
-
-pub fn Jam.cancel_calls(edit self) {
-  claim @calls().is_empty() and is_same_street(old self, self)
-
-  @arrivals.calls.clear()
-}
-
-pub fn Jam.is_booked(self, act: Act) -> Bool { @arrivals.booking?.act == act }
-
-// This ends any other booking, unless the band is too large to book.
-pub fn Jam.book(edit self, booking: Booking) {
-  claim @arrivals.booking
-    == if booking.needs.sum() <= 30 { some(booking) } else { old @arrivals.booking }
-  claim is_same_street(old self, self)
-
-  if band.can_book(booking.needs) { @arrivals.booking = booking }
-}
-
-pub fn Jam.end_booking(edit self, act: Act) {
-  claim if old @arrivals.booking is some(booking) and booking.act != act {
-    @arrivals.booking == booking
-  } else {
-    @arrivals.booking is none
-  }
-
-  claim is_same_street(old self, self)
-
-  if @is_booked(act) { @arrivals.booking = none }
-}
-
-// Whether the cars that are marked to leave have their green already.
-pub fn Jam.are_leavers_moving(self) -> Bool {
-  @lights is :green and @cars.any(car => car.is_leaving and car.lane.road == @turn)
-}
+// ## Honking
 
 // Gives a key press to a car, and returns its position in `cars`.
 pub fn Jam.press(edit self, press: Press, listener: Spot) -> Int? {
+  // It goes to the nearest rested car with its note, or else with its octave.
   claim casting.is_right_choice(old @cars, press.note, listener, result)
 
   // That car starts to honk, and every other is left alone.
@@ -188,13 +141,22 @@ pub fn Jam.press(edit self, press: Press, listener: Spot) -> Int? {
 }
 
 pub fn Jam.release(edit self, hand: Hand) {
+  // Every driver is told, and nothing else about a car changes.
   claim identical(@cars, (old @cars).map(car => Car { ..car, driver: car.driver.released(hand) }))
 
   for edit car in @cars { car.driver = car.driver.released(hand) }
 }
 
+// ## The lights and the traffic
+
+// Whether the cars that are marked to leave have their green already.
+pub fn Jam.are_leavers_moving(self) -> Bool {
+  @lights is :green and @cars.any(car => car.is_leaving and car.lane.road == @turn)
+}
+
 // Gives the next road its green. A green can't be cut short, or cars would be left in the crossing.
 pub fn Jam.change_lights(edit self) {
+  // The light is green, and no car has moved yet.
   claim traffic.differ_only_in_goals(old @cars, @cars)
   claim @lights is :green
 
@@ -204,6 +166,7 @@ pub fn Jam.change_lights(edit self) {
 }
 
 pub fn Jam.run_timer(edit self, step: Step) {
+  // The timer moves no car, even as it changes the lights.
   claim traffic.differ_only_in_goals(old @cars, @cars)
 
   :red(left) = @lights else return
@@ -211,23 +174,6 @@ pub fn Jam.run_timer(edit self, step: Step) {
 }
 
 pub fn Jam.advance(edit self, step: Step) {
-  // A car never leaves in the middle of a honk. It doesn't even move, and its honk isn't cut short.
-  claim every car in old @cars {
-    if car.driver is :honking(_, _) {
-      any kept in @cars {
-        kept.id == car.id
-          and identical(kept.nose, car.nose)
-          and kept.driver == car.driver.after(step)
-      }
-    }
-  }
-
-  // No note goes without warning.
-  claim every car in old @cars {
-    (car.is_leaving and old @lights is :green)
-      or any kept in @cars { kept.id == car.id and kept.note == car.note }
-  }
-
   // The same time passes for every driver, and a new one arrives rested.
   claim every car in @cars { car.id <= old @arrivals.last_id or car.driver is :rested }
   claim every car in old @cars {
@@ -277,14 +223,81 @@ fn Jam.let_traffic_through(edit self, step: Step) {
   }
 }
 
-// A new jam goes from the click to the new cars like this.
+// ## Which cars come next
+
+// Whether nothing has changed but what's to come.
+spec fn is_same_street(was: Jam, jam: Jam) -> Bool {
+  identical(jam.cars, was.cars)
+    and (jam.lights, jam.turn) == (was.lights, was.turn)
+    and jam.arrivals.last_id == was.arrivals.last_id
+    and jam.arrivals.district == was.arrivals.district
+}
+
+pub fn Jam.district(self) -> District { @arrivals.district }
+
+pub fn Jam.set_district(edit self, district: District) {
+  // The cars that are here already keep their notes.
+  claim identical(@cars, old @cars)
+
+  @arrivals.district = district
+}
+
+pub fn Jam.calls(self) -> [Note] { @arrivals.calls }
+
+// Returns false if too many calls are waiting already.
+pub fn Jam.call(edit self, note: Note) -> Bool {
+  // A call is accepted just if there's room, and goes last.
+  claim result == (old @calls().size < 12)
+  claim @calls() == if result { old @calls() + [note] } else { old @calls() }
+  claim is_same_street(old self, self)
+
+  if @arrivals.calls.size >= most_calls { return false }
+  @arrivals.calls.push(note)
+  true
+}
+
+pub fn Jam.cancel_calls(edit self) {
+  // Every call goes, and no car that has come for one.
+  claim @calls().is_empty() and is_same_street(old self, self)
+
+  @arrivals.calls.clear()
+}
+
+pub fn Jam.is_booked(self, act: Act) -> Bool { @arrivals.booking?.act == act }
+
+// This takes the place of any other booking.
+pub fn Jam.book(edit self, booking: Booking) {
+  // A band that's too large leaves the last booking as it was.
+  claim @arrivals.booking
+    == if booking.needs.sum() <= 30 { some(booking) } else { old @arrivals.booking }
+  claim is_same_street(old self, self)
+
+  if band.can_book(booking.needs) { @arrivals.booking = booking }
+}
+
+pub fn Jam.end_booking(edit self, act: Act) {
+  // Another act's booking stands.
+  claim if old @arrivals.booking is some(booking) and booking.act != act {
+    @arrivals.booking == booking
+  } else {
+    @arrivals.booking is none
+  }
+
+  claim is_same_street(old self, self)
+
+  if @is_booked(act) { @arrivals.booking = none }
+}
+
+// ## A new jam
+
+// A request goes from the click to the new cars like this.
 // 1. The click calls `ask_for_new_jam`, which starts the wait.
 // 2. The page tries `renew` at once, and again after each frame.
 // 3. Until that works, `advance` counts the wait and keeps the calls from the cars that join. If
 //    the wait grows long, the page's clock sees `pauses_playback`.
 
-// Asking again adds nothing, and doesn't start the wait over.
 pub fn Jam.ask_for_new_jam(edit self) {
+  // Only the wait changes, and asking again doesn't start it over.
   claim identical(self, Jam { ..old self, new_jam_wait: some(old @new_jam_wait else 0) })
 
   if @new_jam_wait is none { @new_jam_wait = 0 }
@@ -300,6 +313,7 @@ pub fn Jam.pauses_playback(self) -> Bool {
 
 // Replaces every car, if that has been asked for and none is honking. Returns whether it did.
 pub fn Jam.renew(edit self) -> Bool {
+  // It comes as soon as it may, and until then nothing changes.
   spec is_quiet = every car in old @cars { car.driver is not :honking(_, _) }
   claim result == (old @awaits_new_jam() and is_quiet)
   claim result or identical(self, old self)
@@ -314,9 +328,9 @@ pub fn Jam.renew(edit self) -> Bool {
 
   // The wait is over, and every call that was waiting has its own car.
   claim if result {
-    not @awaits_new_jam() and @calls().is_empty() and every turn, note in old @calls() {
+    not @awaits_new_jam() and @calls().is_empty() and every at, note in old @calls() {
       any car in @cars {
-        car.id == old @arrivals.last_id + 1 + turn and car.note == note
+        car.id == old @arrivals.last_id + 1 + at and car.note == note
       }
     }
   }
