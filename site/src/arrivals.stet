@@ -35,10 +35,8 @@ spec fn is_fresh(car: Car) -> Bool { car.driver is :rested and not car.is_leavin
 // the rest of its calls still wait.
 pub spec fn answers_calls(was: Arrivals, now: Arrivals, cars: [Car]) -> Bool {
   answered = min(now.last_id - was.last_id, was.calls.size)
-  answered >= 0 and now.calls == was.calls[answered..] and every turn in 0..answered {
-    any car in cars {
-      car.id == was.last_id + 1 + turn and car.note == was.calls[turn]
-    }
+  answered >= 0 and now.calls == was.calls[answered..] and every at in 0..answered {
+    any car in cars { car.id == was.last_id + 1 + at and car.note == was.calls[at] }
   }
 }
 
@@ -80,10 +78,11 @@ pub fn Arrivals.fill_lanes(edit self, first: Road) -> List<Car> {
   var cars = List<Car>()
   for filled, lane in first.lanes() + first.other().lanes() {
     invariant @last_id == old @last_id + cars.size
-    invariant cars.size >= 2 * filled and every car in cars { turn_of(car.lane, first) < filled }
+    invariant cars.size >= 2 * filled
+      and every car in cars { lanes_before(car.lane, first) < filled }
 
     // This lane is still empty, so it takes a first car and then a second.
-    prove turn_of(lane, first) == filled
+    prove lanes_before(lane, first) == filled
     spec before = cars.size
     while @next_car(cars, lane) is some(car) {
       invariant if cars.size == before + 1 { is_at_the_front(cars[before], lane) }
@@ -96,13 +95,16 @@ pub fn Arrivals.fill_lanes(edit self, first: Road) -> List<Car> {
 }
 
 // How many lanes are filled before this one.
-spec fn turn_of(lane: Lane, first: Road) -> Int {
-  if lane.road == first { lane.number } else { 3 + lane.number }
+spec fn lanes_before(lane: Lane, first: Road) -> Int {
+  if lane.road == first { lane.number } else { roads.lanes_per_road + lane.number }
 }
 
-// The front of the shorter road is 593 units along it.
+// The first car in a lane pulls up a gap short of its road's end. Reed Street is the shorter road,
+// so on either it's at least this far along.
+const front_of_a_lane = Road.street.length - traffic.gap
+
 spec fn is_at_the_front(car: Car, lane: Lane) -> Bool {
-  car.lane == lane and car.nose >= 593.0 and car.goal >= 593.0
+  car.lane == lane and car.nose >= front_of_a_lane and car.goal >= front_of_a_lane
 }
 
 fn has_every_white_key(cars: [Car]) -> Bool {
@@ -154,7 +156,10 @@ fn Arrivals.next_car(edit self, cars: [Car], lane: Lane, keeps_calls: Bool = fal
   }
 
   // A lane has room for a first car, which goes to its front, and then for a second.
-  claim if every other in cars { other.lane != lane } { result is some(car) and car.goal >= 593.0 }
+  claim if every other in cars { other.lane != lane } {
+    result is some(car) and car.goal >= front_of_a_lane
+  }
+
   claim if cars.last() is some(last) and is_at_the_front(last, lane) { result is not none }
 
   room = try traffic.room_in(cars, lane)
