@@ -1,6 +1,6 @@
 // Makes the cars that join the back of the jam.
 import random
-import ./band { Booking }
+import ./booking { Booking, most_wanted, suits }
 import ./car { Car, Kind }
 import ./districts { District }
 import ./forecast
@@ -43,7 +43,7 @@ pub spec fn answers_calls(was: Arrivals, now: Arrivals, cars: [Car]) -> Bool {
 // Whether each car of a new jam that had no call to take has what the band was then shortest of.
 spec fn follows_booking(was: Arrivals, cars: [Car]) -> Bool {
   every at in was.calls.size..cars.size {
-    if was.booking is some(booking) { band.suits(booking.needs, cars[..at], cars[at].note) }
+    if was.booking is some(booking) { suits(booking.needs, cars[..at], cars[at].note) }
   }
 }
 
@@ -128,7 +128,7 @@ pub fn Arrivals.admit(edit self, edit cars: List<Car>, road: Road, keeps_calls: 
   claim if keeps_calls { @calls == old @calls } else { answers_calls(old self, self, cars) }
   claim @booking == old @booking
   claim every at in old cars.size + calls_to_take..cars.size {
-    if @booking is some(booking) { band.suits(booking.needs, cars[..at], cars[at].note) }
+    if @booking is some(booking) { suits(booking.needs, cars[..at], cars[at].note) }
   }
 
   for lane in road.lanes() {
@@ -152,7 +152,7 @@ fn Arrivals.next_car(edit self, cars: [Car], lane: Lane, keeps_calls: Bool = fal
   }
 
   claim if result is some(car) and not takes_a_call and @booking is some(booking) {
-    band.suits(booking.needs, cars, car.note)
+    suits(booking.needs, cars, car.note)
   }
 
   // A lane has room for a first car, which goes to its front, and then for a second.
@@ -178,9 +178,7 @@ fn fits(kind: Kind, room: F64) -> Bool { kind.length / 2.0 + label_margin <= roo
 // A call comes first, then the band, and then whatever the district sends.
 fn Arrivals.next_note(edit self, cars: [Car], keeps_calls: Bool) -> Note {
   if not keeps_calls and not @calls.is_empty() { return @calls.remove(0) }
-  if @booking is some(booking) and band.most_wanted(booking.needs, cars) is some(note) {
-    return note
-  }
+  if @booking is some(booking) and most_wanted(booking.needs, cars) is some(note) { return note }
 
   @pick_note(cars)
 }

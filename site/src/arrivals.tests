@@ -1,5 +1,5 @@
+import ./band { needs_of_tune }
 import ./car { standing_car }
-import ./tunes { Tune }
 
 test "the opening jam is full, and has every white key" (seed: u16) {
   var arrivals = Arrivals(seed)
@@ -24,7 +24,7 @@ test "an empty road lets in one car to a lane, and then waits for them to drive 
 }
 
 test "a call comes first, then the band's notes that are furthest short, and then the district's" {
-  needs = band.needs_of(Tune.fifth.arrangement().cues)
+  needs = needs_of_tune(:fifth)
 
   // One D♯3 and two G♯3 are short, since the second G♯3 is marked.
   var cars: List<Car> = [standing_car(note: 8), standing_car(note: 8, is_leaving: true)]

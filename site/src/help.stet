@@ -1,7 +1,7 @@
 // A button that explains the picture.
 import widgets/dialog
 import ./arrivals { most_calls }
-import ./band { largest_band }
+import ./booking { largest_band }
 import ./car { Car }
 import ./driver { Driver, Press }
 import ./roads { Lane }

@@ -1,7 +1,7 @@
 // The whole intersection. Only the methods here can change its cars, so the rules that they keep
 // hold whatever the page does.
 import ./arrivals { Arrivals, answers_calls, are_in_order, most_calls }
-import ./band { Act, Booking }
+import ./booking { Act, Booking, can_book }
 import ./car { Car, is_same_car }
 import ./casting
 import ./districts { District }
@@ -272,7 +272,7 @@ pub fn Jam.book(edit self, booking: Booking) {
     == if booking.needs.sum() <= 30 { some(booking) } else { old @arrivals.booking }
   claim is_same_street(old self, self)
 
-  if band.can_book(booking.needs) { @arrivals.booking = booking }
+  if can_book(booking.needs) { @arrivals.booking = booking }
 }
 
 pub fn Jam.end_booking(edit self, act: Act) {

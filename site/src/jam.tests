@@ -1,3 +1,5 @@
+import ./band { needs_of_tune }
+import ./lacks
 import ./tally
 import ./tunes { Tune }
 
@@ -125,8 +127,7 @@ fn make(move: Move, edit jam: Jam) {
     :change_lights => jam.change_lights()
     :call(note) => _ = jam.call(note)
     :cancel_calls => jam.cancel_calls()
-    :book(tune) =>
-      jam.book(Booking { act: :songbook, needs: band.needs_of(tune.arrangement().cues) })
+    :book(tune) => jam.book(Booking { act: :songbook, needs: needs_of_tune(tune) })
     :renew => _ = ask_and_renew(edit jam)
     :wait(frames, step) => for _ in 0..frames { jam.advance(step) }
   }
@@ -206,13 +207,13 @@ test "a jam of one note still flows, whether its cars are long or short" {
 test "a tune's band comes within four greens, and makes no calls" {
   set_time_limit(2m)
   var jam = Jam(each(1, 2))
-  needs = band.needs_of(Tune.all[each(0..Tune.all.size)].arrangement().cues)
+  needs = needs_of_tune(Tune.all[each(0..Tune.all.size)])
   jam.book(Booking { act: :songbook, needs })
   expect jam.is_booked(:songbook)
   for _ in 0..4 {
     _ = next_to_join(edit jam, 1)
     expect jam.calls().is_empty()
-    if band.lacks(needs, tally.take_stock(jam.cars)).is_empty() { return }
+    if lacks.find(needs, tally.take_stock(jam.cars)).is_empty() { return }
   }
 
   panic("the band hasn't come")
@@ -297,11 +298,11 @@ test "a new jam has all of a tune's band, even without its marked cars" (seed: u
   var jam = Jam(seed)
   jam.set_district(:park)
   for tune in Tune.all {
-    needs = band.needs_of(tune.arrangement().cues)
+    needs = needs_of_tune(tune)
     jam.book(Booking { act: :songbook, needs })
     expect ask_and_renew(edit jam) and jam.is_booked(:songbook)
     expect_filled(jam)
-    expect band.lacks(needs, tally.take_stock(jam.cars.filter(car => not car.is_leaving))) == []
+    expect lacks.find(needs, tally.take_stock(jam.cars.filter(car => not car.is_leaving))) == []
   }
 }
 

@@ -1,6 +1,7 @@
 // The loop pedal's state and its panel.
 import json
 import ./band
+import ./booking
 import ./driver { Hand, Press, Step }
 import ./notes
 import ./pedal { Pedal }
@@ -113,9 +114,9 @@ pub view Looper() {
     if @needs is some(needs) {
       <div class="roster">
         if not @state.is_busy() {
-          if not band.can_book(needs) {
+          if not booking.can_book(needs) {
             <p id="too-large">
-              "Can't be booked: it needs {needs.sum()} cars, over {band.largest_band}."
+              "Can't be booked: it needs {needs.sum()} cars, over {booking.largest_band}."
             </p>
           }
           <Lacks needs={needs}/>

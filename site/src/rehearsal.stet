@@ -4,6 +4,7 @@ import ./band { Needs, tied_up }
 import ./car { Car }
 import ./casting
 import ./driver { Driver, Press }
+import ./lacks
 import ./notes { Note }
 import ./phrase { Cue }
 import ./roads { Spot }
@@ -69,7 +70,7 @@ spec fn is_spot_on(cars: [Car], events: [Event]) -> Bool {
 }
 
 pub proof fn everyone_here_is_spot_on(needs: Needs, cars: [Car], events: [Event]) {
-  require band.describe(band.lacks(needs, tally.take_stock(cars))) == "Everyone's here."
+  require lacks.describe(lacks.find(needs, tally.take_stock(cars))) == "Everyone's here."
   require every car in cars { car.driver is :rested }
   require is_performance(cars, events)
 
@@ -77,7 +78,7 @@ pub proof fn everyone_here_is_spot_on(needs: Needs, cars: [Car], events: [Event]
   require every note: Note, moment: Int { tied_up(cues_in(events), note, moment) <= needs[note] }
   claim is_spot_on(cars, events)
 
-  band.lacks_what_is_not_present(needs, cars)
+  lacks.lacks_what_is_not_present(needs, cars)
   keeps_up_throughout(cars, events)
 }
 

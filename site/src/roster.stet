@@ -1,11 +1,13 @@
 // What the songbook and the pedal both show of the band.
-import ./band { Act, Booking, Needs }
+import ./band { Needs }
+import ./booking { Act, Booking }
+import ./lacks
 import ./street
 
 pub view Lacks(needs: Needs) {
-  live lacking = band.lacks(needs, street.stocks)
+  live lacking = lacks.find(needs, street.stocks)
 
-  <p class="lacks" class.complete={@lacking.is_empty()}>{band.describe(@lacking)}</p>
+  <p class="lacks" class.complete={@lacking.is_empty()}>{lacks.describe(@lacking)}</p>
 }
 
 // A panel's title, and its switch. `needs` is none while the panel has nothing to book.
@@ -17,7 +19,7 @@ pub view Heading(title: Str, act: Act, needs: Needs?) {
         type="checkbox"
         role="switch"
         checked={street.gridlock.is_booked(act)}
-        aria-disabled={not (needs.map(band.can_book) else false)}
+        aria-disabled={not (needs.map(booking.can_book) else false)}
         on.change={
           if checked and needs is some(wanted) {
             street.book(Booking { act, needs: wanted })

@@ -1,7 +1,7 @@
 // The state of the street, and the things that a player can do to it.
 import ./answer { Answer }
 import ./arrivals
-import ./band { Act, Booking }
+import ./booking { Act, Booking }
 import ./bubbles { Bubbles }
 import ./districts { District }
 import ./driver { Hand, Press, Step }
