@@ -45,9 +45,9 @@ footer { display: grid; grid-template-columns: 1fr auto; align-items: center }
   main {
     position: relative;
     grid-template:
-      "street bulletin bulletin" 1fr
-      "street status status" clamp(16px, 25dvh - 70px, 24px)
-      "street change cancel" clamp(36px, 25dvh - 46px, 48px)
+      "stage bulletin bulletin" 1fr
+      "stage status status" clamp(16px, 25dvh - 70px, 24px)
+      "stage change cancel" clamp(36px, 25dvh - 46px, 48px)
       "keys keys keys" auto
       "title title title" auto
       "controls controls controls" auto / min((100dvh - 154px) * 1.8, 66%) minmax(0, 1fr) 68px;
@@ -56,5 +56,5 @@ footer { display: grid; grid-template-columns: 1fr auto; align-items: center }
   }
   header { padding: 10px 6px }
   .instrument, .dashboard { display: contents }
-  .instrument > :global(.stage) { grid-area: street; align-self: start; border-radius: 0 }
+  .instrument > :global(.stage) { grid-area: stage; align-self: start; border-radius: 0 }
 }

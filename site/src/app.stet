@@ -1,27 +1,27 @@
 // A keyboard made of gridlocked cars.
 import ./driver
+import ./game
 import ./hands { Hands }
 import ./help { Help }
 import ./jam { Jam }
 import ./keyboard { Keyboard }
-import ./signals { LightControls }
 import ./looper { Looper }
+import ./signals { LightControls }
 import ./songbook { Songbook }
 import ./sound { Volume }
 import ./speaker { Speaker, WebAudio }
 import ./stage { Stage }
-import ./street
 import ./strip { Bulletin }
 
 with Speaker = WebAudio {}
 
-// No handler or task goes around `street.press`, to make a car honk or a horn sound by itself.
-claim never uses Jam.press except [street.press]
-claim never uses Speaker.start except [street.press]
+// No handler or task goes around `game.press`, to make a car honk or a horn sound by itself.
+claim never uses Jam.press except [game.press]
+claim never uses Speaker.start except [game.press]
 
 // Only one function asks for a new jam, and only one replaces all the cars.
-claim never uses Jam.ask_for_new_jam except [street.ask_for_new_jam]
-claim never uses Jam.renew except [street.try_new_jam]
+claim never uses Jam.ask_for_new_jam except [game.ask_for_new_jam]
+claim never uses Jam.renew except [game.try_new_jam]
 
 // Nothing else writes over the saved loop.
 claim never uses Storage.set except [looper.finish_if_closed]
@@ -33,8 +33,8 @@ task keep_time {
     now = (await Window.next_frame()).floor()
     step = (now - last_frame).to_int_clamped(0, driver.longest_step)
     last_frame = now
-    street.advance(step)
-    if not street.gridlock.pauses_playback() {
+    game.advance(step)
+    if not game.gridlock.pauses_playback() {
       songbook.play_on(step)
       looper.play_on(step)
     }

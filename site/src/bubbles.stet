@@ -9,11 +9,11 @@ fn Area.overlaps(self, other: Area) -> Bool {
   @left < other.right and other.left < @right and @top < other.bottom and other.top < @bottom
 }
 
-const avenue = Area { left: 0, top: 222, right: roads.width, bottom: 378 }
-const street = Area { left: 462, top: 0, right: 618, bottom: roads.height }
+const avenue_area = Area { left: 0, top: 222, right: roads.width, bottom: 378 }
+const reed_street_area = Area { left: 462, top: 0, right: 618, bottom: roads.height }
 
 // On a phone, the caption fills most of the bottom left block.
-const caption = Area { left: 0, top: 452, right: 462, bottom: roads.height }
+const caption_area = Area { left: 0, top: 452, right: 462, bottom: roads.height }
 
 // A bubble's body is this big, from its middle, and its tail sticks out beyond that.
 pub const half_height = 16
@@ -45,7 +45,9 @@ fn is_beside_the_roads(room: Area) -> Bool {
     and room.top >= 0
     and room.right <= roads.width
     and room.bottom <= roads.height
-    and not (room.overlaps(avenue) or room.overlaps(street) or room.overlaps(caption))
+    and not room.overlaps(avenue_area)
+    and not room.overlaps(reed_street_area)
+    and not room.overlaps(caption_area)
 }
 
 // The claims don't use the code's own test, since a slip in that would then be in both.

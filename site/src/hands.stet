@@ -1,13 +1,13 @@
-// The player's hands: how a key is pressed, and every reason for letting go of it. The street
+// The player's hands: how a key is pressed, and every reason for letting go of it. The game
 // answers each press, and the songbook and the loop pedal listen in. A finger's taps on the other
 // controls are in taps.stet.
 import browser
 import ./driver { Hand, Press }
+import ./game
 import ./looper
 import ./notes { Note, key_cap }
 import ./songbook
 import ./sound
-import ./street
 import ./taps
 
 var hands_down = Map<Hand, Note>()
@@ -36,7 +36,7 @@ pub view Hands(children: view(), ...main) {
 
 fn press(key: Press) {
   if key.hand != :automatic { @hands_down[key.hand] = key.note }
-  songbook.hear(street.press(key))
+  songbook.hear(game.press(key))
   looper.hear_press(key)
 }
 
@@ -54,9 +54,9 @@ fn key_down(event: KeyEvent) {
   event.prevent_default()
   if event.repeat { return }
   match note {
-    some(called) if event.shift => street.call(called)
+    some(called) if event.shift => game.call(called)
     some(played) => press(Press { note: played, hand: :key(played) })
-    none if event.code == "KeyL" => street.change_lights()
+    none if event.code == "KeyL" => game.change_lights()
     none if event.shift => looper.arm()
     none => looper.stomp()
   }
@@ -96,7 +96,7 @@ pub fn click_on(note: Note, event: PointerEvent) {
 
 fn release(hand: Hand) {
   _ = @hands_down.swap_remove(hand)
-  street.release(hand)
+  game.release(hand)
   looper.hear_release(hand)
 }
 

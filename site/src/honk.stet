@@ -1,8 +1,8 @@
 // What a honk looks like: rings that spread from the car, and a word in a speech bubble.
 import ./bubbles
 import ./car { Car }
+import ./game
 import ./roads { Spot }
-import ./street
 import ./vehicle
 
 pub view Honk(car: Car) {
@@ -10,7 +10,7 @@ pub view Honk(car: Car) {
     <g transform={vehicle.placement(car)}>
       for _ in 0..3 { <circle class="ring" r="90"/> }
     </g>
-    if street.speech.of(car.id) is some(bubble) { <Cry car={car} middle={bubble.middle}/> }
+    if game.speech.of(car.id) is some(bubble) { <Cry car={car} middle={bubble.middle}/> }
   </g>
 }
 
@@ -55,8 +55,8 @@ fn tail_path(half_width: Int, east: F64, south: F64) -> Text {
 
 // A tail stops at the curb, so a thread goes on from it to the car, in whichever lane that is.
 pub view Threads() {
-  for car in street.honking {
-    bubble = street.speech.of(car.id) else continue
+  for car in game.honking {
+    bubble = game.speech.of(car.id) else continue
     route = "M{bubble.middle.x} {bubble.middle.y}L{car.spot().x} {car.spot().y}"
     <path class="casing" d={route}/>
     <path class="thread pitch-{car.note % 12}" d={route}/>

@@ -226,7 +226,7 @@ fn Jam.let_traffic_through(edit self, step: Step) {
 // ## Which cars come next
 
 // Whether nothing has changed but what's to come.
-spec fn is_same_street(was: Jam, jam: Jam) -> Bool {
+spec fn has_same_traffic(was: Jam, jam: Jam) -> Bool {
   identical(jam.cars, was.cars)
     and (jam.lights, jam.turn) == (was.lights, was.turn)
     and jam.arrivals.last_id == was.arrivals.last_id
@@ -249,7 +249,7 @@ pub fn Jam.call(edit self, note: Note) -> Bool {
   // A call is accepted just if there's room, and goes last.
   claim result == (old @calls().size < 12)
   claim @calls() == if result { old @calls() + [note] } else { old @calls() }
-  claim is_same_street(old self, self)
+  claim has_same_traffic(old self, self)
 
   if @arrivals.calls.size >= most_calls { return false }
   @arrivals.calls.push(note)
@@ -258,7 +258,7 @@ pub fn Jam.call(edit self, note: Note) -> Bool {
 
 pub fn Jam.cancel_calls(edit self) {
   // Every call goes, and no car that has come for one.
-  claim @calls().is_empty() and is_same_street(old self, self)
+  claim @calls().is_empty() and has_same_traffic(old self, self)
 
   @arrivals.calls.clear()
 }
@@ -270,7 +270,7 @@ pub fn Jam.book(edit self, booking: Booking) {
   // A band that's too large leaves the last booking as it was.
   claim @arrivals.booking
     == if booking.needs.sum() <= 30 { some(booking) } else { old @arrivals.booking }
-  claim is_same_street(old self, self)
+  claim has_same_traffic(old self, self)
 
   if can_book(booking.needs) { @arrivals.booking = booking }
 }
@@ -283,7 +283,7 @@ pub fn Jam.end_booking(edit self, act: Act) {
     @arrivals.booking is none
   }
 
-  claim is_same_street(old self, self)
+  claim has_same_traffic(old self, self)
 
   if @is_booked(act) { @arrivals.booking = none }
 }

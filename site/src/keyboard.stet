@@ -1,8 +1,8 @@
 // The piano keys. What a pointer or a click does to them is in hands.stet.
+import ./game
 import ./hands
 import ./notes { Note, key_cap }
 import ./songbook
-import ./street
 import ./strip { Strip }
 
 pub view Keyboard() {
@@ -14,7 +14,7 @@ pub view Keyboard() {
   >
     for lowest in [0, 12] {
       <div>
-        <Strip stocks={street.stocks[lowest..lowest + 12]}/>
+        <Strip stocks={game.stocks[lowest..lowest + 12]}/>
         <div class="keys">
           for note in notes.all[lowest..lowest + 12] { <PianoKey note={note}/> }
         </div>
@@ -28,10 +28,10 @@ view PianoKey(note: Note) {
     class="plain key pitch-{note % 12}"
     class.black={notes.is_sharp(note)}
     class.down={hands.note_held_by(:key(note)) is not none}
-    class.sounding={street.sounding.has(note)}
-    class.missed={street.latest is some(answer) and answer.note == note and answer.is_miss()}
+    class.sounding={game.sounding.has(note)}
+    class.missed={game.latest is some(answer) and answer.note == note and answer.is_miss()}
     class.next={songbook.next_note == note}
-    class.dead={street.stocks[note].present + street.stocks[notes.octave_of(note)].present == 0}
+    class.dead={game.stocks[note].present + game.stocks[notes.octave_of(note)].present == 0}
     style.--semitone="{note % 12}"
     aria-label={notes.name(note)}
     on.pointerdown={hands.land_on(note, event)}

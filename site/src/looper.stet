@@ -3,13 +3,13 @@ import json
 import ./band
 import ./booking
 import ./driver { Hand, Press, Step }
+import ./game
 import ./notes
 import ./pedal { Pedal }
 import ./phrase { Phrase }
 import ./riff { Riff, longest_loop }
 import ./roster { Heading, Lacks }
 import ./sound
-import ./street
 
 const storage_key = "loop"
 
@@ -28,7 +28,7 @@ fn load() -> Riff? { json.try_decode<Riff>(try Storage.get(:local, storage_key))
 fn finish_if_closed() {
   if @state.mode is :playing(_) and @state.kept is some(closed) {
     @is_unsaved = not Storage.set(:local, storage_key, json.encode(closed))
-    street.end_booking(:pedal)
+    game.end_booking(:pedal)
   }
 }
 
@@ -48,7 +48,7 @@ pub fn hear_release(hand: Hand) { @state.release(hand) }
 
 pub fn play_on(step: Step) {
   if @state.mode is not :playing(_) { return }
-  for press in @state.advance(step) { _ = street.press(press) }
+  for press in @state.advance(step) { _ = game.press(press) }
 }
 
 pub fn record_on(step: Step) {

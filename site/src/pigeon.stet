@@ -1,13 +1,13 @@
 // The pigeon is the player's ears. "Nearest" is measured from it, and so is the stereo.
-import ./street
+import ./game
 
 // A dotted line goes to each car that it hears.
 pub view Earshot() {
-  for car in street.honking {
+  for car in game.honking {
     <line
       class="earshot"
-      x1={street.listener.x}
-      y1={street.listener.y}
+      x1={game.listener.x}
+      y1={game.listener.y}
       x2={car.spot().x}
       y2={car.spot().y}
     />
@@ -17,8 +17,8 @@ pub view Earshot() {
 pub view Pigeon() {
   <g
     id="pigeon"
-    class.startled={not street.honking.is_empty()}
-    transform="translate({street.listener.x} {street.listener.y})"
+    class.startled={not game.honking.is_empty()}
+    transform="translate({game.listener.x} {game.listener.y})"
   >
     <circle class="halo" r="36"/>
     for side in [1, -1] {

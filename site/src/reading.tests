@@ -58,7 +58,7 @@ pub fn expect_strip_matches_picture(tab: BrowserTab) {
     expect tab.texts(css("{cell} .count")) == ["{present}"]
     expect tab.texts(css("{cell} .loss")).join("") == (if leaving > 0 { "−{leaving}" } else { "" })
     expect tab.count(css("{cell} i")) == present and tab.count(css("{cell} i.leaving")) == leaving
-    expect (tab.count(css("{cell}.last-call")) == 1) == (0 < leaving and leaving == present)
+    expect (tab.count(css("{cell}.losing-all")) == 1) == (0 < leaving and leaving == present)
   }
 }
 

@@ -1,11 +1,11 @@
 // What the songbook and the pedal both show of the band.
 import ./band { Needs }
 import ./booking { Act, Booking }
+import ./game
 import ./lacks
-import ./street
 
 pub view Lacks(needs: Needs) {
-  live lacking = lacks.find(needs, street.stocks)
+  live lacking = lacks.find(needs, game.stocks)
 
   <p class="lacks" class.complete={@lacking.is_empty()}>{lacks.describe(@lacking)}</p>
 }
@@ -18,13 +18,13 @@ pub view Heading(title: Str, act: Act, needs: Needs?) {
       <input
         type="checkbox"
         role="switch"
-        checked={street.gridlock.is_booked(act)}
+        checked={game.gridlock.is_booked(act)}
         aria-disabled={not (needs.map(booking.can_book) else false)}
         on.change={
           if checked and needs is some(wanted) {
-            street.book(Booking { act, needs: wanted })
+            game.book(Booking { act, needs: wanted })
           } else {
-            street.end_booking(act)
+            game.end_booking(act)
           }
         }
       />

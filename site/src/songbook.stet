@@ -2,10 +2,10 @@
 import ./answer { Answer }
 import ./band
 import ./driver { Press, Step }
+import ./game
 import ./notes { Note }
 import ./phrase { Phrase }
 import ./roster { Heading, Lacks }
-import ./street
 import ./tunes { Tune }
 
 type Mode = idle | listening(Phrase) | learning(List<Note>)
@@ -33,7 +33,7 @@ fn begin(take next: Mode) {
 pub fn play_on(step: Step) {
   due: List<Press> = if edit @mode is :listening(playing) { playing.play(step) } else { [] }
   for press in due {
-    played = street.press(press)
+    played = game.press(press)
     @answers.push(played)
   }
 
@@ -62,7 +62,7 @@ pub view Songbook() {
       aria-label="Tune"
       value={@tune}
       on.change={
-        if value != @tune { street.end_booking(:songbook) }
+        if value != @tune { game.end_booking(:songbook) }
         @tune = value
         begin(:idle)
       }

@@ -1,23 +1,23 @@
 // The intersection as the player sees it, from above.
 import ./car { Car }
+import ./game
 import ./honk { Honk, Threads }
 import ./pigeon { Earshot, Pigeon }
 import ./roads { Road, Spot }
 import ./scenery { Scenery }
 import ./signals { Signal }
-import ./street
 import ./vehicle { Vehicle }
 
 const hop = 40.0
 
 fn fly_to(event: PointerEvent) {
   scale = F64(roads.width) / event.width
-  street.move_listener(Spot.nearest_to(event.x * scale, event.y * scale))
+  game.move_listener(Spot.nearest_to(event.x * scale, event.y * scale))
 }
 
 fn fly_by(east: F64, south: F64) {
-  Spot { x, y } = street.listener
-  street.move_listener(Spot.nearest_to(F64(x) + east, F64(y) + south))
+  Spot { x, y } = game.listener
+  game.move_listener(Spot.nearest_to(F64(x) + east, F64(y) + south))
 }
 
 pub view Stage() {
@@ -43,10 +43,10 @@ pub view Stage() {
     <Scenery/>
     <Traffic/>
     <p id="caption">
-      if street.awaits_new_jam {
+      if game.awaits_new_jam {
         "The new jam comes as soon as nobody is honking."
       } else {
-        {street.latest?.caption() else "Press a key to honk. Click the street to move the pigeon."}
+        {game.latest?.caption() else "Press a key to honk. Click the street to move the pigeon."}
       }
     </p>
   </div>
@@ -57,18 +57,18 @@ view Traffic() {
     id="traffic"
     viewBox="0 0 {roads.width} {roads.height}"
     role="img"
-    aria-label="A jammed intersection, with {street.gridlock.cars.size} cars"
+    aria-label="A jammed intersection, with {game.gridlock.cars.size} cars"
   >
     for road in Road.all { <Signal road={road}/> }
-    for car in street.gridlock.cars { <Vehicle id="car-{car.id}" car={car}/> }
-    if not street.honking.is_empty() {
+    for car in game.gridlock.cars { <Vehicle id="car-{car.id}" car={car}/> }
+    if not game.honking.is_empty() {
       <clipPath id="round-the-notes">
-        <path clip-rule="evenodd" d={all_but_the_notes(street.gridlock.cars)}/>
+        <path clip-rule="evenodd" d={all_but_the_notes(game.gridlock.cars)}/>
       </clipPath>
       <g clip-path="url(#round-the-notes)"><Threads/><Earshot/></g>
     }
     <Pigeon/>
-    for car in street.honking { <Honk car={car}/> }
+    for car in game.honking { <Honk car={car}/> }
   </svg>
 }
 

@@ -44,8 +44,8 @@ li button > * { pointer-events: none }
   line-height: 16px;
   white-space: nowrap;
 }
-.last-call { box-shadow: inset 0 0 0 1px var(--go) }
-.last-call :is(.tag, .loss) { background: var(--go); color: var(--ink) }
+.losing-all { box-shadow: inset 0 0 0 1px var(--go) }
+.losing-all :is(.tag, .loss) { background: var(--go); color: var(--ink) }
 
 /* Calls can fill the jam with one note, so the gaps close up as the pips crowd in. */
 .pips { display: flex; flex-direction: column; align-items: center; justify-content: end; gap: min(2px, 9px / var(--pips)) }

@@ -1,8 +1,8 @@
 // The strip shows the notes on hand, and which of them the green light takes away. Each of its
 // cells calls a car.
 import ./arrivals { most_calls }
+import ./game
 import ./notes { Note }
-import ./street
 import ./tally { Stock }
 
 // What's going and what's coming.
@@ -15,13 +15,13 @@ view Forecast() {
     <h2>"Horns on hand"</h2>
     <p id="forecast">
       <b>
-        if street.gridlock.are_leavers_moving() {
+        if game.gridlock.are_leavers_moving() {
           "This green takes "
         } else {
           "The next green takes "
         }
       </b>
-      "{tally.describe_losses(street.stocks)}."
+      "{tally.describe_losses(game.stocks)}."
     </p>
   </header>
 }
@@ -29,23 +29,23 @@ view Forecast() {
 view Calls() {
   <div class="calls">
     <p role="status">
-      if street.calls.is_empty() {
+      if game.calls.is_empty() {
         <span class="offer">
           "To call a car, click its note on the strip, or press Shift with its key."
         </span>
       } else {
         <span id="calls">
           <b>"On their way: "</b>
-          "{street.calls.map(notes.name).join(", ")}."
+          "{game.calls.map(notes.name).join(", ")}."
         </span>
       }
-      if street.is_refusing {
+      if game.is_refusing {
         " "
         <strong id="refusal">"Only {most_calls} calls can wait."</strong>
       }
     </p>
     // Like the lights' button, it's never truly disabled, so that it keeps the focus.
-    <button aria-disabled={street.calls.is_empty()} on.click={street.cancel_calls()}>
+    <button aria-disabled={game.calls.is_empty()} on.click={game.cancel_calls()}>
       "Cancel the calls"
     </button>
   </div>
@@ -58,14 +58,14 @@ pub view Strip(stocks: [Stock]) {
 }
 
 view Cell(stock: Stock) {
-  live called = street.calls.count(note => note == stock.note)
+  live called = game.calls.count(note => note == stock.note)
   live on_their_way = if @called > 0 { ", {@called} called" } else { "" }
 
   <li
     id="stock-{stock.note}"
     class="pitch-{stock.note % 12}"
     class.missing={stock.present == 0}
-    class.last-call={stock.is_last_call()}
+    class.losing-all={stock.is_losing_all()}
     aria-label="{notes.name(stock.note)}: {stock.present.with_noun("car", "cars")}, {stock.leaving} leaving{@on_their_way}"
   >
     <CallButton note={stock.note}>
@@ -93,10 +93,10 @@ view CallButton(note: Note, children: view()) {
     class="plain"
     aria-label="Call {notes.name(note)}"
     // A click with no count is Enter's, a screen reader's, or one that taps.stet made for a finger.
-    on.click={if event.click_count == 0 or event.pen { street.call(note) }}
+    on.click={if event.click_count == 0 or event.pen { game.call(note) }}
     on.pointerdown={if event.button == 0 and not (event.touch or event.pen) { @mouse = event.id }}
     on.pointerleave={@mouse = none}
-    on.pointerup={if @mouse.take() == event.id { street.call(note) }}
+    on.pointerup={if @mouse.take() == event.id { game.call(note) }}
   >
     children()
   </button>

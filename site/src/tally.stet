@@ -6,7 +6,7 @@ import ./notes { Note }
 pub data Stock { key note: Note, present: Int, leaving: Int }
 
 // Whether the green takes every car that has the note.
-pub fn Stock.is_last_call(self) -> Bool { @present > 0 and @leaving == @present }
+pub fn Stock.is_losing_all(self) -> Bool { @present > 0 and @leaving == @present }
 
 pub fn take_stock(cars: [Car]) -> List<Stock> {
   claim result.size == 24
@@ -34,7 +34,7 @@ pub fn describe_losses(stocks: [Stock]) -> Text {
 }
 
 fn describe_loss(stock: Stock) -> Text {
-  warning = if stock.is_last_call() { " (your last)" } else { "" }
+  warning = if stock.is_losing_all() { " (your last)" } else { "" }
   "{times(stock.note, stock.leaving)}{warning}"
 }
 

@@ -11,4 +11,4 @@ expect describe_losses(take_stock([standing_car(note: 1, is_leaving: true); 2]))
   == "C♯3\u{a0}×2 (your last)"
 
 expect describe_losses(take_stock([])) == "nothing"
-expect not take_stock([]).any(stock => stock.is_last_call())
+expect not take_stock([]).any(stock => stock.is_losing_all())

@@ -1,4 +1,4 @@
-// The state of the street, and the things that a player can do to it.
+// The state of the game, and the things that a player can do to it.
 import ./answer { Answer }
 import ./arrivals
 import ./booking { Act, Booking }
