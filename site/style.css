@@ -56,6 +56,7 @@ dialog { border-color: var(--line); background: var(--panel) }
   background: var(--panel);
   font-size: 0.875rem;
 }
+.panel header { display: flex; gap: 8px; align-items: center; justify-content: space-between }
 .panel button:not(.primary, .recording) { background: var(--line) }
 .panel button:not(.primary, .recording):hover { background: #464974 }
 .panel select { border-color: #5a5d8a; background-color: var(--night) }

@@ -7,9 +7,6 @@
 .recording { border-color: var(--stop); background: #ff546833 }
 .recording::before { content: ""; width: 10px; height: 10px; border-radius: 50%; background: var(--stop) }
 
-/* The height is fixed, so that nothing moves as the traffic changes what's lacking. */
-.roster { height: 4.4rem; overflow: auto }
-
 #too-large { color: #ff8b98; font-size: 0.8rem }
 .unsaved { color: var(--amber); font-size: 0.8rem }
 

@@ -8,7 +8,7 @@ import ./notes
 import ./pedal { Pedal }
 import ./phrase { Phrase }
 import ./riff { Riff, longest_loop }
-import ./roster { Heading, Lacks }
+import ./roster { BookingSwitch, Lacks, Roster }
 import ./sound
 
 const storage_key = "loop"
@@ -67,7 +67,7 @@ live label = match @state.mode {
 
 pub view Looper() {
   <section id="looper" class="panel">
-    <Heading title="Loop pedal" act={:pedal} needs={@needs}/>
+    <header><h2>"Loop pedal"</h2><BookingSwitch act={:pedal} needs={@needs}/></header>
     <div class="buttons">
       <button
         id="pedal"
@@ -112,7 +112,7 @@ pub view Looper() {
       :recording(tape) => <PianoRoll riff={tape.so_far().from_the_top()}/>
     }
     if @needs is some(needs) {
-      <div class="roster">
+      <Roster lines={4}>
         if not @state.is_busy() {
           if not booking.can_book(needs) {
             <p id="too-large">
@@ -121,7 +121,7 @@ pub view Looper() {
           }
           <Lacks needs={needs}/>
         }
-      </div>
+      </Roster>
     }
     if @is_unsaved {
       <p class="unsaved" role="alert">

@@ -5,7 +5,7 @@ import ./driver { Press, Step }
 import ./game
 import ./notes { Note }
 import ./phrase { Phrase }
-import ./roster { Heading, Lacks }
+import ./roster { BookingSwitch, Lacks, Roster }
 import ./tunes { Tune }
 
 type Mode = idle | listening(Phrase) | learning(List<Note>)
@@ -57,7 +57,7 @@ live status = match @mode {
 
 pub view Songbook() {
   <section id="songbook" class="panel">
-    <Heading title="Songbook" act={:songbook} needs={@needs}/>
+    <header><h2>"Songbook"</h2><BookingSwitch act={:songbook} needs={@needs}/></header>
     <select
       aria-label="Tune"
       value={@tune}
@@ -69,7 +69,7 @@ pub view Songbook() {
     >
       for choice in Tune.all { <option value={choice.name}>{choice.title}</option> }
     </select>
-    <div class="roster"><Lacks needs={@needs}/></div>
+    <Roster lines={2}><Lacks needs={@needs}/></Roster>
     <div class="pair">
       <button
         on.click={
