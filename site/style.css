@@ -45,6 +45,9 @@ h2 {
   text-transform: uppercase;
 }
 
+/* A button that has nothing to do only looks disabled, so that it keeps the focus. */
+button[aria-disabled=true] { opacity: 0.5; cursor: default }
+
 dialog { border-color: var(--line); background: var(--panel) }
 
 .panel {

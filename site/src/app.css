@@ -40,7 +40,13 @@ footer { display: grid; grid-template-columns: 1fr auto; align-items: center }
 }
 
 /* A phone that's held sideways. The keys take the whole width, and the street takes the height that
-   they leave. The other sheets fill the areas beside it, under this same query. */
+   they leave.
+
+   CSS can't name a query, so six other sheets repeat this one, and all seven have to change together.
+   - keyboard.css fills the area "keys".
+   - strip.css fills "bulletin" and "cancel".
+   - signals.css fills "status" and "change".
+   - stage.css, vehicle.css and honk.css fit the caption, the notes and the bubbles to a small street. */
 @media (orientation: landscape) and (max-width: 1000px) and (max-height: 500px) {
   main {
     position: relative;

@@ -13,6 +13,7 @@
 @keyframes spread { from { scale: 0.25; opacity: 1 } }
 @keyframes pop { from { scale: 0.5 } 70% { scale: 1.15 } }
 
+/* A phone, upright or held sideways as in app.css. */
 @media (max-width: 600px), (orientation: landscape) and (max-width: 1000px) and (max-height: 500px) {
   .cry { scale: 1.2 }
   .ring { stroke-width: 12 }

@@ -74,6 +74,7 @@ kbd { padding: 0; border: 0; background: none; color: inherit; font: 800 0.95rem
   span { font-weight: 700; opacity: 1 }
 }
 
+/* A phone that's held sideways, as in app.css. */
 @media (orientation: landscape) and (max-width: 1000px) and (max-height: 500px) {
   .octaves { grid-area: keys; grid-template-columns: 1fr 1fr; gap: 0 }
   .keys { height: 96px }

@@ -8,8 +8,6 @@
 .green .stop { fill: #4a2230; stroke: none }
 .green .go { fill: var(--go); stroke: #4dffa655 }
 
-button[aria-disabled=true] { opacity: 0.5; cursor: default }
-
 /* The button shares the label's line, so that the select keeps the width that its names need. */
 .source { --row: 24px; position: relative }
 .source label { gap: 3px }
@@ -32,7 +30,7 @@ button[aria-disabled=true] { opacity: 0.5; cursor: default }
   box-shadow: 0 0 10px var(--lamp);
 }
 
-/* These two leave their panel, for their areas of the page's grid beside the street. */
+/* On a phone that's held sideways, these two leave their panel for their areas of app.css's grid. */
 @media (orientation: landscape) and (max-width: 1000px) and (max-height: 500px) {
   #lights, .primary { position: absolute; inset: 0 }
   #lights { grid-area: status }

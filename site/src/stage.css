@@ -18,7 +18,8 @@
   pointer-events: none;
 }
 
-/* The caption shrinks with the street, so that three lines stay off the roads and the bubbles. */
+/* A phone, upright or held sideways as in app.css. The caption shrinks with the street, so that
+   three lines stay off the roads and the bubbles. */
 @media (max-width: 600px), (orientation: landscape) and (max-width: 1000px) and (max-height: 500px) {
   .stage { container-type: inline-size }
   #caption { bottom: 0.9cqw; left: 4px; padding: 0.7cqw 1.8cqw; font-size: min(0.7rem, 2.9cqw) }

@@ -10,7 +10,6 @@ b { color: var(--go); font-weight: 600 }
 .calls strong { color: #ff8b98; font-weight: 600; white-space: nowrap }
 .offer { color: var(--dim) }
 .calls button { flex: none; height: 26px; min-height: 0; padding: 0 10px; background: var(--line); font-size: 0.78rem }
-.calls button[aria-disabled=true] { opacity: 0.5; cursor: default }
 
 .strip { display: grid; grid-template-columns: repeat(12, minmax(0, 1fr)); margin: 0; padding: 0; list-style: none; container-type: inline-size }
 
@@ -65,8 +64,8 @@ i.leaving { border: 1px dashed var(--go); background: #4dffa626 }
   .calls button { width: 68px; height: 36px; padding: 0; font-size: 0.72rem; line-height: 1.1; white-space: normal }
 }
 
-/* Here too, a forecast that wraps doesn't move the keys. There's no room for the pips, which only
-   repeat the count and the loss. */
+/* A phone that's held sideways, as in app.css. Here too, a forecast that wraps doesn't move the keys.
+   There's no room for the pips, which only repeat the count and the loss. */
 @media (orientation: landscape) and (max-width: 1000px) and (max-height: 500px) {
   .bulletin {
     grid-area: bulletin;

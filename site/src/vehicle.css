@@ -16,6 +16,7 @@
 
 @keyframes shudder { from { scale: 1.06; rotate: -1.2deg } to { scale: 1.1; rotate: 1.2deg } }
 
+/* A phone, upright or held sideways as in app.css. */
 @media (max-width: 600px), (orientation: landscape) and (max-width: 1000px) and (max-height: 500px) {
   .roundel, .patience { scale: 1.35 }
 }
