@@ -1,6 +1,7 @@
-import test_tabs { BoundingBox, css, open_tab, wait }
+import test_tabs { BoundingBox, becomes_true, css, open_tab, wait }
 import ./playing { open_touch_screen }
 import ./reading { drawn_cars, honking, position }
+import ./speaker { Eavesdropper, Speaker }
 
 with test_tabs
 
@@ -12,6 +13,30 @@ test "the page opens on a full jam, with the front of the avenue marked to leave
 
   leavers = drawn_cars(tab, only: ".leaving")
   expect leavers.size == 6 and leavers.all(car => car.x > 850.0)
+}
+
+test "README.md's first tune goes as it says" with Speaker = Eavesdropper {} {
+  set_time_limit(2m)
+  tab = open_tab("/")
+  tab.set_frame_rate(20)
+
+  // A newcomer may still be reading as the lights change.
+  wait(each(0s, 12s))
+  tab.click("Change them on a timer")
+  tab.type("Tune", "When the Saints")
+  tab.click(css("#songbook [role=switch]"))
+  tab.click("New jam")
+  expect tab.texts(css("#songbook .lacks")) == ["Everyone's here."]
+  for (key, note) in [("q", "C4"), ("e", "E4"), ("r", "F4"), ("t", "G4")] {
+    tab.press(key)
+    expect honking(tab) == [note]
+    wait(500ms)
+  }
+
+  wait(1s)
+  tab.click("Listen")
+  expect becomes_true(30s, () => tab.is_visible("Listen"))
+  expect tab.texts(css("#review")) == ["62 spot on, 0 an octave off, 0 lost in traffic."]
 }
 
 test "a key that's let go while the help is open doesn't stick" {
